@@ -1,0 +1,14 @@
+# Notes
+
+## Open questions
+- **Should the cores reorder their loads and stores?** The spec names no memory model. They don't: each instruction is atomic and a store is seen by every core at once. A bug that needs a store buffer can't happen here.
+- **May a program change its own code?** It can't. Code is kept apart from the shared memory, so fetching an instruction never conflicts with a store.
+- **What does "any instruction" mean, when cores interleave differently on each replay?** An instruction is named by its core, and by how many that core ran before it. That core, and whatever the instruction is about to read, are as they were when recorded. Other cores may be ahead or behind in work that doesn't conflict with it.
+
+## Rules that must always hold
+1. On replay, every load returns the value that it returned during recording, whatever the speeds.
+2. A real conflict is never missed. A false alarm from a filter only makes the log longer.
+3. Every interrupt recurs at the same instruction of the same core.
+4. A replay can stop at any instruction, and stopping doesn't change what happens next.
+5. The log takes far less space than a full trace.
+6. A log that's damaged, or is for another program, is refused and never passed off as the recorded run.
