@@ -1,0 +1,50 @@
+test "each form of instruction, with names, labels and comments" {
+  code = assemble("""
+    flags = 0x10  ; a comment may hold : and =
+    top:
+      core r1
+      load r2, r1 + flags + -1
+
+      jump_eq r2,r0,done
+      jump top
+    done: halt
+    """)
+
+  expect instruction.decode_all(code) == [
+    Instruction { opcode: :core, a: 1 },
+    Instruction { opcode: :load, a: 2, c: 1, constant: 15 },
+    Instruction { opcode: :jump_eq, a: 2, constant: 4 },
+    Instruction { opcode: :jump },
+    Instruction { opcode: :halt },
+  ]
+}
+
+expect assemble("add\tr1, r2, r15 + 258") == [4, 1, 2, 15, 2, 1, 0, 0]
+expect assemble("").is_empty()
+
+test parse_number {
+  "4294967295"  => 0xffff_ffff
+  "4294967296"  => none
+  "-2147483648" => 0x8000_0000
+  "-2147483649" => none
+  "0x100000000" => none
+  "0x"          => none
+}
+
+fn complaint(source: Str) -> Text {
+  _ = assemble(source) catch error { return "{error}" }
+  "accepted"
+}
+
+test complaint {
+  "halt\nfly r1"     => `line 2: "fly" isn't an opcode`
+  "add r1, r2"       => `line 1: "add" has the wrong number of operands`
+  "halt r1"          => `line 1: "halt" has the wrong number of operands`
+  "core r16"         => `line 1: "r16" isn't a register`
+  "move r1, r2 + r3" => `line 1: "r2 + r3" has more than one register`
+  "jump nowhere"     => `line 1: "nowhere" isn't a 32-bit number or a known name`
+  "jump 1 +"         => `line 1: "" isn't a 32-bit number or a known name`
+  "top:\ntop = 1"    => `line 2: "top" is defined twice`
+  "r1: halt"         => `line 1: "r1" can't be a name`
+  "2nd = 2"          => `line 1: "2nd" can't be a name`
+}
