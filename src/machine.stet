@@ -1,0 +1,156 @@
+// Four cores and the memory that they share. Nothing here is random: a run is decided by the order
+// in which the caller steps the cores, and by when it interrupts them.
+
+import ./instruction { BadCode, Instruction, Register, register_count }
+
+pub const core_count = 4
+
+pub type CoreId = Int where 0 <= it < core_count
+
+// Decoded code, and the words that memory holds at the start.
+pub type Program { code: List<Instruction>, memory: List<u32> }
+
+pub fn Program.new(code: [u8], take memory: List<u32>) -> Program fails BadCode {
+  Program { code: instruction.decode_all(code), memory }
+}
+
+pub type Fault = trap(u32) | bad_address(u32) | outside_code
+
+pub type Status = running | halted | faulted(Fault)
+
+pub data Core {
+  registers: [u32; register_count] = [0; register_count],
+  pc: u32 = 0,         // Counts instructions, not bytes.
+  executed: Size = 0,  // Includes an instruction that halted or faulted.
+  status: Status = :running,
+  interrupts_enabled: Bool = false,
+  handler_pc: u32 = 0,
+  resume_pc: u32 = 0,
+}
+
+// An atomic instruction both loads and stores, unless it's a compare_swap that didn't match.
+pub data Access { address: u32, loaded: u32? = none, stored: u32? = none }
+
+// Names one instruction of a run, however the cores are interleaved. The index is how many
+// instructions its core ran before it.
+pub data Point { core: CoreId, index: Size }
+
+pub type Outcome = unfinished | halted | faulted(Point, Fault)
+
+pub type Machine {
+  code: List<Instruction>,
+  pub readonly memory: List<u32>,
+  pub readonly cores: [Core; core_count],
+}
+
+pub Machine is Equal
+
+pub fn Machine.new(program: Program) -> Machine {
+  Machine { code: program.code, memory: program.memory, cores: [Core {}; core_count] }
+}
+
+pub fn Machine.outcome(self) -> Outcome {
+  for id, core in @cores {
+    if core.status is :faulted(fault) {
+      return :faulted(Point { core: id, index: core.executed - 1 }, fault)
+    }
+  }
+
+  if @cores.all(core => core.status is :halted) { :halted } else { :unfinished }
+}
+
+// Runs a core's next instruction, and returns what it did to memory.
+pub inline fn Machine.step(edit self, core: CoreId) -> Access? {
+  require @cores[core].status is :running
+
+  @cores[core].step(core, @code, edit @memory)
+}
+
+pub fn Core.is_interruptible(self) -> Bool { @interrupts_enabled and @status is :running }
+
+// Sends a core to its handler. This touches no memory, so it can't conflict with another core.
+pub fn Machine.interrupt(edit self, id: CoreId) {
+  require @cores[id].is_interruptible()
+
+  edit core = @cores[id]
+  core.resume_pc = core.pc
+  core.pc = core.handler_pc
+  core.interrupts_enabled = false
+}
+
+// The cores' arithmetic is on 32 bits, and wraps.
+inline fn Core.step(edit self, id: CoreId, code: [Instruction], edit memory: [u32]) -> Access? {
+  @executed += 1
+  current = code.get(@pc) else return @stop(:faulted(:outside_code))
+  a = @registers[current.a]
+  b = @registers[current.b]
+  x = @registers[current.c] +% current.constant
+  var next_pc = @pc +% 1
+  var access: Access? = none
+
+  match current.opcode {
+    :halt => return @stop(:halted)
+    :trap => return @stop(:faulted(:trap(x)))
+    :core => @set(current.a, u32(id))
+    :move => @set(current.a, x)
+    :add => @set(current.a, b +% x)
+    :sub => @set(current.a, b -% x)
+    :mul => @set(current.a, b *% x)
+    :bit_and => @set(current.a, b & x)
+    :bit_or => @set(current.a, b | x)
+    :bit_xor => @set(current.a, b ^ x)
+    :shift_left => @set(current.a, b <<% (x % 32))
+    :shift_right => @set(current.a, b >> (x % 32))
+    :store => {
+      if x >= memory.size { return @stop(:faulted(:bad_address(x))) }
+      memory[x] = a
+      access = Access { address: x, stored: a }
+    }
+    :load | :swap | :fetch_add | :compare_swap => {
+      loaded = memory.get(x) else return @stop(:faulted(:bad_address(x)))
+      stored: u32? = match current.opcode {
+        :swap => b
+        :fetch_add => loaded +% b
+        :compare_swap if loaded == a => b
+        else => none
+      }
+
+      if stored is some(value) { memory[x] = value }
+      @set(current.a, loaded)
+      access = Access { address: x, loaded, stored }
+    }
+    :jump => next_pc = x
+    :call => {
+      @set(current.a, next_pc)
+      next_pc = x
+    }
+    :jump_eq => if a == b { next_pc = x }
+    :jump_ne => if a != b { next_pc = x }
+    :jump_lt => if a < b { next_pc = x }
+    :jump_ge => if a >= b { next_pc = x }
+    :enable => {
+      @handler_pc = x
+      @interrupts_enabled = true
+    }
+    :disable => @interrupts_enabled = false
+    :resume => {
+      next_pc = @resume_pc
+      @interrupts_enabled = true
+    }
+  }
+
+  @pc = next_pc
+  access
+}
+
+// Register 0 ignores writes. Clearing it again is cheaper than a branch.
+fn Core.set(edit self, register: Register, value: u32) {
+  @registers[register] = value
+  @registers[0] = 0
+}
+
+// Ends an instruction with no access, and leaves the pc on it for whoever is debugging.
+fn Core.stop(edit self, status: Status) -> Access? {
+  @status = status
+  none
+}
