@@ -1,5 +1,4 @@
-// Gives the cores randomly varying speeds, by picking one at random to run a burst of random
-// length.
+// Gives the cores randomly varying speeds, by picking one at random for each short burst.
 
 import random
 import ./machine { CoreId, core_count }

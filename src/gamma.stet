@@ -1,0 +1,33 @@
+// Packs positive numbers in the Elias gamma code: a number of n bits is written after n - 1 zeros.
+// A log is longest when its stretches are shortest, and this code spends only a few bits on those.
+
+import cursor/bits
+
+must not panic
+
+pub type Positive = Size where it >= 1
+
+pub fn put(edit writer: bits.Writer, number: Positive) {
+  width = u64(number).bit_width()
+  if width <= 16 {
+    writer.put(number, 2 * width - 1)
+  } else {
+    // The writer takes at most 32 bits at a time.
+    writer.unary(u32(width - 1))
+    for bit in reverse 0..width - 1 { writer.put(number >> bit, 1) }
+  }
+}
+
+// Reads the number at a position that's counted in bits. If there isn't a whole one that fits its
+// type, this returns none and leaves the position alone.
+pub fn read(bytes: [u8], edit position: Size) -> Positive? {
+  claim if result is none { position == old position } else { position > old position }
+
+  // A peek holds at least 57 bits, which is the width of the largest Size.
+  zeros = bits.peek_at(bytes, position).leading_zeros()
+  end = position + 2 * zeros + 1
+  if zeros >= 57 or end > 8 * bytes.size { return none }
+  number = try Positive.of(bits.peek_at(bytes, position + zeros) >> (63 - zeros))
+  position = end
+  number
+}
