@@ -1,6 +1,8 @@
 // Four cores and the memory that they share. Nothing here is random: a run is decided by the order
 // in which the caller steps the cores, and by when it interrupts them.
 
+import splitmix
+import xxh
 import ./instruction { BadCode, Instruction, Register, register_count }
 
 pub const core_count = 4
@@ -8,10 +10,11 @@ pub const core_count = 4
 pub type CoreId = Int where 0 <= it < core_count
 
 // Decoded code, and the words that memory holds at the start.
-pub type Program { code: List<Instruction>, memory: List<u32> }
+pub type Program { code: List<Instruction>, memory: List<u32>, internal readonly fingerprint: u64 }
 
 pub fn Program.new(code: [u8], take memory: List<u32>) -> Program fails BadCode {
-  Program { code: instruction.decode_all(code), memory }
+  fingerprint = hash_words(xxh.xxh64(code), memory)
+  Program { code: instruction.decode_all(code), memory, fingerprint }
 }
 
 pub type Fault = trap(u32) | bad_address(u32) | outside_code
@@ -35,18 +38,22 @@ pub data Access { address: u32, loaded: u32? = none, stored: u32? = none }
 // instructions its core ran before it.
 pub data Point { core: CoreId, index: Size }
 
+// An instruction that has run. If an interrupt followed it, its core is now at the handler.
+pub data Step { point: Point, pc: u32, access: Access?, is_interrupted: Bool = false }
+
 pub type Outcome = unfinished | halted | faulted(Point, Fault)
 
 pub type Machine {
   code: List<Instruction>,
   pub readonly memory: List<u32>,
-  pub readonly cores: [Core; core_count],
+  pub readonly cores: [Core; core_count] = [Core {}; core_count],
+  load_hashes: [u64; core_count] = [0; core_count],
 }
 
 pub Machine is Equal
 
-pub fn Machine.new(program: Program) -> Machine {
-  Machine { code: program.code, memory: program.memory, cores: [Core {}; core_count] }
+internal fn Machine.new(program: Program) -> Machine {
+  Machine { code: program.code, memory: program.memory }
 }
 
 pub fn Machine.outcome(self) -> Outcome {
@@ -59,17 +66,45 @@ pub fn Machine.outcome(self) -> Outcome {
   if @cores.all(core => core.status is :halted) { :halted } else { :unfinished }
 }
 
-// Runs a core's next instruction, and returns what it did to memory.
-pub inline fn Machine.step(edit self, core: CoreId) -> Access? {
+// A hash of the memory, the cores' registers and every value that each has loaded. Two runs that
+// only differ in how they interleaved unrelated instructions have the same digest.
+internal fn Machine.digest(self) -> u64 {
+  var hash = hash_words(0, @memory)
+  for id, core in @cores {
+    hash = hash_words(hash, core.registers)
+    for number in [u64(core.pc), u64(core.executed), @load_hashes[id]] {
+      hash = hash_number(hash, number)
+    }
+  }
+
+  hash
+}
+
+fn hash_words(start: u64, words: [u32]) -> u64 {
+  var hash = start
+  for word in words { hash = hash_number(hash, word) }
+  hash
+}
+
+fn hash_number(hash: u64, number: u64) -> u64 {
+  splitmix.mix((hash +% splitmix.increment) ^ number)
+}
+
+// Runs a core's next instruction.
+internal inline fn Machine.step(edit self, core: CoreId) -> Step {
   require @cores[core].status is :running
 
-  @cores[core].step(core, @code, edit @memory)
+  point = Point { core, index: @cores[core].executed }
+  pc = @cores[core].pc
+  access = @cores[core].step(core, @code, edit @memory)
+  if access?.loaded is some(value) { @load_hashes[core] = hash_number(@load_hashes[core], value) }
+  Step { point, pc, access }
 }
 
 pub fn Core.is_interruptible(self) -> Bool { @interrupts_enabled and @status is :running }
 
 // Sends a core to its handler. This touches no memory, so it can't conflict with another core.
-pub fn Machine.interrupt(edit self, id: CoreId) {
+internal fn Machine.interrupt(edit self, id: CoreId) {
   require @cores[id].is_interruptible()
 
   edit core = @cores[id]

@@ -48,8 +48,8 @@ test "each memory instruction does what it reports" {
   )
 
   var machine = boot("move r1, 10 / move r2, 7 / {line}")
-  expect machine.step(0) is none and machine.step(0) is none
-  expect machine.step(0) == expected
+  expect machine.step(0).access is none and machine.step(0).access is none
+  expect machine.step(0) == Step { point: Point { core: 0, index: 2 }, pc: 2, access: expected }
   expect machine.cores[0].registers[1] == (expected.loaded else 10)
   expect machine.memory[expected.address] == (expected.stored else 20)
 }
@@ -88,4 +88,15 @@ test "a handler can't be interrupted, and resumes where the core left off" {
   expect machine.cores[0].pc == 1 and machine.cores[0].is_interruptible()
   _ = machine.step(0)
   expect not machine.cores[0].is_interruptible()
+}
+
+fn digest_after(schedule: [CoreId]) -> u64 {
+  var machine = boot("load r0, 0 / store r0, 0")
+  for core in schedule { _ = machine.step(core) }
+  machine.digest()
+}
+
+test "the digest shows a load that differs, even if its value was thrown away" {
+  expect digest_after([0, 1, 0, 1]) == digest_after([1, 0, 1, 0])
+  expect digest_after([0, 1, 0, 1]) != digest_after([0, 0, 1, 1])
 }

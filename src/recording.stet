@@ -1,0 +1,49 @@
+// Runs a program at random speeds and with random interrupts, while a Recorder watches.
+
+import arrays
+import ./filter { BankCount }
+import ./machine { Machine, Program, Step }
+import ./race_log { RaceLog }
+import ./recorder { Recorder }
+import ./scheduler { Scheduler, Speeds }
+
+pub data Settings {
+  speeds: Speeds = Speeds {},
+
+  // The size of each filter, in banks of 64 bits. A smaller one raises more false alarms.
+  filter_banks: BankCount = 16,
+
+  // Ends the run after this many instructions in all, in case the program deadlocks.
+  instruction_limit: Size? = none,
+}
+
+// A run's log, and the machine as the run left it.
+pub data Recording { log: RaceLog, machine: Machine }
+
+// Runs until every core has halted, one has faulted, or the limit is reached.
+pub fn record(program: Program, settings: Settings, watch: fn(Step)) -> Recording {
+  var machine = Machine(program), recorder = Recorder(settings.filter_banks)
+  var scheduler = Scheduler(settings.speeds)
+  var instructions_left: Int = settings.instruction_limit else Int.max_value()
+
+  while instructions_left > 0 {
+    is_running = arrays.map(machine.cores, core => core.status is :running)
+    turn = scheduler.next_turn(is_running) else break
+    for _ in 0..min(turn.length, instructions_left) {
+      step = machine.step(turn.core)
+      recorder.note_instruction(turn.core, step.access)
+      watch(step)
+      instructions_left -= 1
+      if machine.cores[turn.core].status is not :running { break }
+    }
+
+    // A replay then reaches the fault with every other core just where it is now.
+    if machine.cores[turn.core].status is :faulted(_) {
+      recorder.order_last(turn.core)
+      break
+    }
+  }
+
+  log = RaceLog(recorder.finish(), program.fingerprint, machine.digest())
+  Recording { log, machine }
+}
