@@ -8,6 +8,7 @@ import ./src/instruction
 import ./src/machine
 import ./src/race_log
 import ./src/recording
+import ./src/replay
 import ./src/scheduler
 import ./src/track
 import ./src/filter
@@ -48,6 +49,11 @@ pub type Speeds = scheduler.Speeds
 pub type Recording = recording.Recording
 pub type RaceLog = race_log.RaceLog
 pub type Stretch = track.Stretch
+
+// Replaying
+pub type Replay = replay.Replay
+pub type WrongProgram = replay.WrongProgram
+pub type Diverged = replay.Diverged
 
 // Turns assembly text into the bytes that a Program is made from.
 pub fn assemble(source: Str) -> List<u8> fails BadAssembly { assembler.assemble(source) }

@@ -1,0 +1,117 @@
+// Runs a program again from its log. The cores run at new speeds, except that each stretch waits
+// for those with a lower order.
+
+import arrays
+import ./machine { CoreId, Machine, Outcome, Program, Step, core_count }
+import ./race_log { RaceLog }
+import ./scheduler { Scheduler, Speeds, Turn }
+import ./track { Track }
+
+pub type WrongProgram {}
+
+pub WrongProgram is Shown {
+  fn text(self) -> Text {
+    "the log was recorded with other code, or other starting memory"
+  }
+}
+
+pub type Diverged {}
+
+pub Diverged is Shown {
+  fn text(self) -> Text {
+    "following the log didn't reproduce the run that it was recorded from"
+  }
+}
+
+// How far one core has got through its track.
+type Lane {
+  reader: track.Reader = track.Reader(),
+  order: Size = 0,
+  stretch_left: Size = 0,  // This is only left at 0 when the track has no more stretches.
+}
+
+type State = running | ended | diverged
+
+pub type Replay {
+  pub readonly machine: Machine,
+  log: RaceLog,
+  scheduler: Scheduler,
+  lanes: [Lane; core_count],
+  state: State = :running,
+
+  // What's left of the current turn, which never runs past the end of a stretch.
+  turn: Turn = Turn { core: 0, length: 0 },
+}
+
+pub fn Replay.new(program: Program, take log: RaceLog, speeds: Speeds = Speeds {}) -> Replay
+    fails WrongProgram | Diverged {
+  if log.program_fingerprint != program.fingerprint { fail WrongProgram {} }
+  lanes = arrays.map(log.tracks, logged => Lane(logged))
+  var replay = Replay { machine: Machine(program), log, scheduler: Scheduler(speeds), lanes }
+  replay.start_turn()
+  replay
+}
+
+// Runs one instruction, or returns none at the end of the log.
+pub inline fn Replay.step(edit self) -> Step? fails Diverged {
+  match @state {
+    :running => {}
+    :ended => return none
+    :diverged => fail Diverged {}
+  }
+
+  core = @turn.core
+  if @machine.cores[core].status is not :running { fail @diverge() }
+  step = @machine.step(core)
+
+  edit lane = @lanes[core]
+  lane.stretch_left -= 1
+  if lane.stretch_left == 0 { lane.start_stretch(@log.tracks[core]) }
+  @turn.length -= 1
+  if @turn.length == 0 { @start_turn() }
+  step
+}
+
+// Runs to the end of the log.
+pub fn Replay.finish(edit self) -> Outcome fails Diverged {
+  while @step() is not none {}
+  @machine.outcome()
+}
+
+// Picks the core that runs next. If none is left, it checks that this was the recorded run.
+fn Replay.start_turn(edit self) {
+  if @scheduler.next_turn(ready_cores(@lanes)) is some(turn) {
+    @turn = Turn { ..turn, length: min(turn.length, @lanes[turn.core].stretch_left) }
+  } else if @machine.digest() == @log.final_digest {
+    @state = :ended
+  } else {
+    fail @diverge()
+  }
+}
+
+// Makes every later step fail too, since the machine is no longer the one that was recorded.
+fn Replay.diverge(edit self) -> Diverged {
+  @state = :diverged
+  Diverged {}
+}
+
+fn ready_cores(lanes: [Lane; core_count]) -> [Bool; core_count] {
+  var lowest = Int.max_value()
+  for lane in lanes {
+    if lane.stretch_left > 0 { lowest = min(lowest, lane.order) }
+  }
+
+  arrays.map(lanes, lane => (lane.stretch_left > 0) & (lane.order == lowest))
+}
+
+fn Lane.new(logged: Track) -> Lane {
+  var lane = Lane {}
+  lane.start_stretch(logged)
+  lane
+}
+
+fn Lane.start_stretch(edit self, logged: Track) {
+  stretch = @reader.next_stretch(logged) else return
+  @order = stretch.order
+  @stretch_left = stretch.length
+}

@@ -1,0 +1,39 @@
+// These tests forge logs that no recording would give. Real ones are replayed in tests/.
+import ./assembler { assemble }
+import ./track { Stretch }
+
+fn last_writer_wins() -> Program { Program(assemble("core r1\n store r1, 0\n halt"), [9]) }
+
+// The digest of a run in which the cores go one after another.
+fn digest_in_core_order() -> u64 {
+  var serial = Machine(last_writer_wins())
+  for i in 0..12 { _ = serial.step(i / 3) }
+  serial.digest()
+}
+
+fn forged_replay(orders: [Size; core_count], length: Size = 3) -> Replay {
+  tracks = arrays.map(orders, order => {
+    var writer = track.Writer()
+    writer.add_stretch(Stretch { length, order })
+    writer.finish()
+  })
+
+  program = last_writer_wins()
+  Replay(program, RaceLog(tracks, program.fingerprint, digest_in_core_order()))
+}
+
+test "a log that's written by hand replays" {
+  var replay = forged_replay([1, 2, 30, 1 << 56])
+  expect replay.finish() == :halted and replay.machine.memory == [3]
+}
+
+test "a log with the wrong order or lengths diverges, and stays that way" {
+  var replay = each(
+    forged_replay([1, 2, 4, 3]),
+    forged_replay([1, 2, 3, 4], length: 2),
+    forged_replay([1, 2, 3, 4], length: 4),
+  )
+
+  expect replay.finish() fails Diverged {}
+  expect replay.step() fails Diverged {}
+}

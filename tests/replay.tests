@@ -1,0 +1,78 @@
+import racereplay {
+  BankCount, Program, Recording, Replay, Settings, Speeds, Step, WrongProgram, core_count, record,
+  record_watching,
+}
+import ./programs { program, racy_counter, random_program }
+
+// The plain way to record a run, which the log is compared with: keep every step.
+fn full_trace(code: Program, settings: Settings) -> (Recording, List<Step>) {
+  var steps = List<Step>()
+  recording = record_watching(code, settings, step => steps.push(step))
+  (recording, steps)
+}
+
+fn remaining_steps(edit replay: Replay) -> List<Step> {
+  var steps = List<Step>()
+  while replay.step() is some(step) { steps.push(step) }
+  steps
+}
+
+fn by_core(steps: [Step]) -> List<List<Step>> {
+  List.filled_by(core_count, core => steps.filter(step => step.point.core == core))
+}
+
+fn expect_exact_replay(code: Program, settings: Settings, speeds: Speeds) {
+  (recording, recorded) = full_trace(code, settings)
+  var replay = Replay(code, recording.log, speeds)
+  expect by_core(remaining_steps(edit replay)) == by_core(recorded)
+  expect replay.machine == recording.machine
+  expect replay.finish() == recording.machine.outcome()
+}
+
+test "any program replays exactly, at any speeds" (
+  seed: Int,
+  before: Speeds,
+  after: Speeds,
+  filter_banks: BankCount,
+) {
+  settings = Settings { speeds: before, filter_banks, instruction_limit: 500 }
+  expect_exact_replay(random_program(seed), settings, after)
+}
+
+// Generated speeds are often so uneven that one core does all the work. These keep all four racing.
+test "closely interleaved runs replay exactly" {
+  for seed in 0..150 {
+    settings = Settings {
+      speeds: Speeds { seed, longest_burst: u16([1, 3, 20][seed % 3]) },
+      filter_banks: [1, 2, 7, 16, 64][seed % 5],
+      instruction_limit: 1000,
+    }
+
+    var speeds = Speeds { seed: -seed, longest_burst: 2 }
+    speeds.rates[seed % core_count] = 500
+    expect_exact_replay(random_program(seed), settings, speeds)
+  }
+}
+
+test "a run of no instructions replays" {
+  expect_exact_replay(racy_counter(), Settings { instruction_limit: 0 }, Speeds {})
+}
+
+test "a program with no code or no memory replays its fault" {
+  expect_exact_replay(program(each("", "load r1, 0"), 0), Settings {}, Speeds {})
+}
+
+test "the new speeds do decide the order of stretches that don't conflict" {
+  code = program("load r1, 0\n halt")
+  fastest = each(0..core_count)
+  var speeds = Speeds {}
+  speeds.rates[fastest] = 60_000
+  var replay = Replay(code, record(code).log, speeds)
+  expect remaining_steps(edit replay)[..2].all(step => step.point.core == fastest)
+}
+
+test "a log is refused for other code or other memory" {
+  log = record(program("move r1, 1\n halt")).log
+  expect Replay(program("move r1, 2\n halt"), log) fails WrongProgram {}
+  expect Replay(program("move r1, 1\n halt", 9), log) fails WrongProgram {}
+}
