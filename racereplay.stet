@@ -10,6 +10,7 @@ import ./src/race_log
 import ./src/recording
 import ./src/replay
 import ./src/scheduler
+import ./src/timer
 import ./src/track
 import ./src/filter
 import ./src/gamma
@@ -20,6 +21,7 @@ pub type BurstLength = scheduler.BurstLength
 
 pub type Rate = scheduler.Rate
 
+pub type Period = timer.Period
 pub type BankCount = filter.BankCount
 
 pub type Status = machine.Status

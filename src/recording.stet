@@ -6,9 +6,13 @@ import ./machine { Machine, Program, Step }
 import ./race_log { RaceLog }
 import ./recorder { Recorder }
 import ./scheduler { Scheduler, Speeds }
+import ./timer { Period, Timer }
 
 pub data Settings {
   speeds: Speeds = Speeds {},
+
+  // How many instructions a core runs between interrupts, on average, while it has them enabled.
+  interrupt_period: Period? = none,
 
   // The size of each filter, in banks of 64 bits. A smaller one raises more false alarms.
   filter_banks: BankCount = 16,
@@ -24,14 +28,24 @@ pub data Recording { log: RaceLog, machine: Machine }
 pub fn record(program: Program, settings: Settings, watch: fn(Step)) -> Recording {
   var machine = Machine(program), recorder = Recorder(settings.filter_banks)
   var scheduler = Scheduler(settings.speeds)
+  var timer = settings.interrupt_period.map(period => Timer(period, settings.speeds.seed))
   var instructions_left: Int = settings.instruction_limit else Int.max_value()
 
   while instructions_left > 0 {
     is_running = arrays.map(machine.cores, core => core.status is :running)
     turn = scheduler.next_turn(is_running) else break
     for _ in 0..min(turn.length, instructions_left) {
-      step = machine.step(turn.core)
+      var step = machine.step(turn.core)
       recorder.note_instruction(turn.core, step.access)
+      if edit timer is some(ticking) and machine.cores[turn.core].is_interruptible() {
+        step.is_interrupted = ticking.tick()
+      }
+
+      if step.is_interrupted {
+        machine.interrupt(turn.core)
+        recorder.note_interrupt(turn.core)
+      }
+
       watch(step)
       instructions_left -= 1
       if machine.cores[turn.core].status is not :running { break }

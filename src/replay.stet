@@ -28,6 +28,7 @@ type Lane {
   reader: track.Reader = track.Reader(),
   order: Size = 0,
   stretch_left: Size = 0,  // This is only left at 0 when the track has no more stretches.
+  next_interrupt: Size? = none,
 }
 
 type State = running | ended | diverged
@@ -62,7 +63,9 @@ pub inline fn Replay.step(edit self) -> Step? fails Diverged {
 
   core = @turn.core
   if @machine.cores[core].status is not :running { fail @diverge() }
-  step = @machine.step(core)
+  var step = @machine.step(core)
+  step.is_interrupted = @lanes[core].next_interrupt == @machine.cores[core].executed
+  if step.is_interrupted { @interrupt(core) }
 
   edit lane = @lanes[core]
   lane.stretch_left -= 1
@@ -76,6 +79,13 @@ pub inline fn Replay.step(edit self) -> Step? fails Diverged {
 pub fn Replay.finish(edit self) -> Outcome fails Diverged {
   while @step() is not none {}
   @machine.outcome()
+}
+
+fn Replay.interrupt(edit self, core: CoreId) {
+  if not @machine.cores[core].is_interruptible() { fail @diverge() }
+  @machine.interrupt(core)
+  edit lane = @lanes[core]
+  lane.next_interrupt = lane.reader.next_interrupt(@log.tracks[core])
 }
 
 // Picks the core that runs next. If none is left, it checks that this was the recorded run.
@@ -107,6 +117,7 @@ fn ready_cores(lanes: [Lane; core_count]) -> [Bool; core_count] {
 fn Lane.new(logged: Track) -> Lane {
   var lane = Lane {}
   lane.start_stretch(logged)
+  lane.next_interrupt = lane.reader.next_interrupt(logged)
   lane
 }
 

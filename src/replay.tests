@@ -11,10 +11,11 @@ fn digest_in_core_order() -> u64 {
   serial.digest()
 }
 
-fn forged_replay(orders: [Size; core_count], length: Size = 3) -> Replay {
+fn forged_replay(orders: [Size; core_count], length: Size = 3, interrupt: Size? = none) -> Replay {
   tracks = arrays.map(orders, order => {
     var writer = track.Writer()
     writer.add_stretch(Stretch { length, order })
+    if interrupt is some(executed) { writer.add_interrupt(executed) }
     writer.finish()
   })
 
@@ -27,11 +28,12 @@ test "a log that's written by hand replays" {
   expect replay.finish() == :halted and replay.machine.memory == [3]
 }
 
-test "a log with the wrong order or lengths diverges, and stays that way" {
+test "a log with the wrong order, lengths or interrupts diverges, and stays that way" {
   var replay = each(
     forged_replay([1, 2, 4, 3]),
     forged_replay([1, 2, 3, 4], length: 2),
     forged_replay([1, 2, 3, 4], length: 4),
+    forged_replay([1, 2, 3, 4], interrupt: 1),
   )
 
   expect replay.finish() fails Diverged {}

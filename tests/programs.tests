@@ -25,7 +25,7 @@ pub fn racy_counter() -> Program {
 pub fn random_program(seed: Int) -> Program {
   var rng = random.new(seed)
   memory_size = 1 << rng.below(10)
-  var source = "core r1\n mul r2, r1, 0x9e3779b9\n top:\n"
+  var source = "core r1\n mul r2, r1, 0x9e3779b9\n enable handler\n top:\n"
   for part in 0..rng.between(2, 24) {
     a = "r{rng.between(2, 5)}"
     b = "r{rng.between(1, 5)}"
@@ -36,13 +36,15 @@ pub fn random_program(seed: Int) -> Program {
       4 => "{address} {["swap", "fetch_add", "compare_swap"][rng.below(3)]} {a}, {b}, r9"
       5 => "jump_lt {a}, {b}, skip{part}\n bit_xor {a}, {a}, r1 + 5"
       6 => "bit_and r8, {a}, 255\n move r7, 77\n jump_ne r8, r7, skip{part}\n {ending(part)}"
+      7 => ["disable", "enable handler"][rng.below(2)]
       else => "mul {a}, {a}, 1103515245\n add {a}, {a}, {b} + {rng.below(1000)}"
     })
 
     source.add("\n skip{part}:\n")
   }
 
-  program("{source} jump top", memory_size)
+  handler = "handler: fetch_add r10, r2, 0\n add r3, r3, r10\n resume"
+  program("{source} jump top\n {handler}", memory_size)
 }
 
 fn ending(part: Int) -> Str {

@@ -1,6 +1,6 @@
 import racereplay {
-  BankCount, Program, Recording, Replay, Settings, Speeds, Step, WrongProgram, core_count, record,
-  record_watching,
+  BankCount, Period, Program, Recording, Replay, Settings, Speeds, Step, WrongProgram, core_count,
+  record, record_watching,
 }
 import ./programs { program, racy_counter, random_program }
 
@@ -34,8 +34,9 @@ test "any program replays exactly, at any speeds" (
   before: Speeds,
   after: Speeds,
   filter_banks: BankCount,
+  interrupt_period: Period?,
 ) {
-  settings = Settings { speeds: before, filter_banks, instruction_limit: 500 }
+  settings = Settings { speeds: before, filter_banks, interrupt_period, instruction_limit: 500 }
   expect_exact_replay(random_program(seed), settings, after)
 }
 
@@ -45,6 +46,7 @@ test "closely interleaved runs replay exactly" {
     settings = Settings {
       speeds: Speeds { seed, longest_burst: u16([1, 3, 20][seed % 3]) },
       filter_banks: [1, 2, 7, 16, 64][seed % 5],
+      interrupt_period: if seed % 2 == 0 { u32(1 + seed / 4) } else { none },
       instruction_limit: 1000,
     }
 
@@ -52,6 +54,32 @@ test "closely interleaved runs replay exactly" {
     speeds.rates[seed % core_count] = 500
     expect_exact_replay(random_program(seed), settings, speeds)
   }
+}
+
+test "interrupts recur at the same instructions" {
+  // Nothing is shared. The handler mixes the loop's count into r2, so r2 depends on just when it
+  // ran.
+  code = program("""
+      enable handler
+    again:
+      add r1, r1, 1
+      jump again
+    handler:
+      mul r2, r2, 31
+      add r2, r2, r1
+      resume
+    """)
+
+  settings = Settings { interrupt_period: each(1, 20), instruction_limit: 2000 }
+  (recording, recorded) = full_trace(code, settings)
+  for core, steps in by_core(recorded) {
+    interrupted = steps.filter(step => step.is_interrupted).map(step => step.point.index + 1)
+    expect interrupted.size >= 10 and recording.log.interrupts(core) == interrupted
+    expect interrupted.all(next => next == steps.size or steps[next].pc == 3)
+    expect recording.machine.cores[core].registers[1] > 10
+  }
+
+  expect_exact_replay(code, settings, Speeds { seed: 99, rates: [9, 1, 30, 2] })
 }
 
 test "a run of no instructions replays" {
