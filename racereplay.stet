@@ -55,6 +55,7 @@ pub type Stretch = track.Stretch
 // Replaying
 pub type Replay = replay.Replay
 pub type WrongProgram = replay.WrongProgram
+pub type BadPoint = replay.BadPoint
 pub type Diverged = replay.Diverged
 
 // Turns assembly text into the bytes that a Program is made from.

@@ -2,7 +2,7 @@
 // for those with a lower order.
 
 import arrays
-import ./machine { CoreId, Machine, Outcome, Program, Step, core_count }
+import ./machine { CoreId, Machine, Outcome, Point, Program, Step, core_count }
 import ./race_log { RaceLog }
 import ./scheduler { Scheduler, Speeds, Turn }
 import ./track { Track }
@@ -23,6 +23,17 @@ pub Diverged is Shown {
   }
 }
 
+pub type BadPoint = not_in_log | already_passed
+
+pub BadPoint is Shown {
+  fn text(self) -> Text {
+    match self {
+      :not_in_log => "the recorded run has no such instruction"
+      :already_passed => "the replay has already run that instruction"
+    }
+  }
+}
+
 // How far one core has got through its track.
 type Lane {
   reader: track.Reader = track.Reader(),
@@ -33,6 +44,7 @@ type Lane {
 
 type State = running | ended | diverged
 
+// A copy of a replay is a checkpoint, which can be run on from where it was made.
 pub type Replay {
   pub readonly machine: Machine,
   log: RaceLog,
@@ -51,6 +63,12 @@ pub fn Replay.new(program: Program, take log: RaceLog, speeds: Speeds = Speeds {
   var replay = Replay { machine: Machine(program), log, scheduler: Scheduler(speeds), lanes }
   replay.start_turn()
   replay
+}
+
+// The instruction that `step` would run.
+pub fn Replay.next_point(self) -> Point? {
+  if @state is not :running { return none }
+  Point { core: @turn.core, index: @machine.cores[@turn.core].executed }
 }
 
 // Runs one instruction, or returns none at the end of the log.
@@ -73,6 +91,27 @@ pub inline fn Replay.step(edit self) -> Step? fails Diverged {
   @turn.length -= 1
   if @turn.length == 0 { @start_turn() }
   step
+}
+
+// Stops just before an instruction. Everything that it waits for has run by then, so memory holds
+// the value that it's about to load.
+pub fn Replay.run_to(edit self, point: Point) fails BadPoint | Diverged {
+  claim if succeeds { @next_point() == point }
+
+  if point.index >= @log.instruction_count(point.core) { fail BadPoint.not_in_log }
+  if point.index < @machine.cores[point.core].executed { fail BadPoint.already_passed }
+  while @next_point() != point {
+    _ = @step() else panic("a replay only ends once it has run all of its log")
+  }
+}
+
+// Stops just after the next step that passes a test, and returns it. If none does, this runs to the
+// end of the log.
+pub fn Replay.run_until(edit self, matches: fn(Step) -> Bool) -> Step? fails Diverged {
+  loop {
+    step = try @step()
+    if matches(step) { return step }
+  }
 }
 
 // Runs to the end of the log.

@@ -1,6 +1,6 @@
 import racereplay {
-  BankCount, Period, Program, Recording, Replay, Settings, Speeds, Step, WrongProgram, core_count,
-  record, record_watching,
+  BankCount, Period, Point, Program, Recording, Replay, Settings, Speeds, Step, WrongProgram,
+  core_count, record, record_watching,
 }
 import ./programs { program, racy_counter, random_program }
 
@@ -104,3 +104,61 @@ test "a log is refused for other code or other memory" {
   expect Replay(program("move r1, 2\n halt"), log) fails WrongProgram {}
   expect Replay(program("move r1, 1\n halt", 9), log) fails WrongProgram {}
 }
+
+test "a replay can stop before every instruction, and go on as if it hadn't" {
+  code = each(racy_counter(), random_program(3), random_program(4))
+  settings = Settings { interrupt_period: 10, instruction_limit: 200 }
+  (recording, recorded) = full_trace(code, settings)
+  start = Replay(code, recording.log, Speeds { seed: 5, rates: [1, 8, 2, 40] })
+  var unstopped = copy start
+  all_steps = remaining_steps(edit unstopped)
+
+  for step in recorded {
+    var replay = copy start
+    replay.run_to(step.point)
+    expect replay.machine.cores[step.point.core].pc == step.pc
+    if step.access is some(access) and access.loaded is some(value) {
+      expect replay.machine.memory[access.address] == value
+    }
+
+    rest = remaining_steps(edit replay)
+    expect rest.first() == step and rest == all_steps.last_items(rest.size)
+  }
+}
+
+test "just before a fault, the other cores and the memory are as they were recorded" {
+  code = program("""
+      core r1
+      move r2, 1
+    busy:
+      fetch_add r3, r2, r1
+      jump_ne r1, r0, busy
+      trap 1
+    """)
+
+  recording = record(code, Settings { speeds: Speeds { seed: each(0..5), rates: [1, 9, 9, 9] } })
+  var replay = Replay(code, recording.log, Speeds { rates: [1000, 1, 1, 1] })
+  replay.run_to(Point { core: 0, index: 4 })
+  expect replay.machine.cores[1..] == recording.machine.cores[1..]
+  expect replay.machine.memory == recording.machine.memory
+  expect replay.machine.outcome() == :unfinished
+}
+
+test "a point that can't be reached is refused, and the replay stays where it is" {
+  var replay = Replay(racy_counter(), record(racy_counter()).log)
+  point = Point { core: 1, index: 20 }
+  replay.run_to(point)
+  expect replay.run_to(point) succeeds
+  expect replay.run_to(Point { core: 1, index: 19 }) fails :already_passed
+  expect replay.run_to(Point { core: 1, index: 52 }) fails :not_in_log
+  expect replay.next_point() == point
+}
+
+test "a watchpoint stops after each store in turn" {
+  (recording, recorded) = full_trace(racy_counter(), Settings {})
+  var replay = Replay(racy_counter(), recording.log, Speeds { seed: 1 })
+  for store in recorded.filter(is_store) { expect replay.run_until(is_store) == store }
+  expect replay.run_until(is_store) is none and replay.next_point() is none
+}
+
+fn is_store(step: Step) -> Bool { step.access?.stored is not none }
