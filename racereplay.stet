@@ -50,6 +50,7 @@ pub type Settings = recording.Settings
 pub type Speeds = scheduler.Speeds
 pub type Recording = recording.Recording
 pub type RaceLog = race_log.RaceLog
+pub type BadLog = race_log.BadLog
 pub type Stretch = track.Stretch
 
 // Replaying

@@ -31,3 +31,8 @@ pub fn read(bytes: [u8], edit position: Size) -> Positive? {
   position = end
   number
 }
+
+// Whether all that's left is the zeros that fill the last byte.
+pub fn is_at_end(bytes: [u8], position: Size) -> Bool {
+  8 * bytes.size - position < 8 and bits.peek_at(bytes, position) == 0
+}

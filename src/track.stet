@@ -17,6 +17,24 @@ pub type Track {
   pub readonly instruction_count: Size,
 }
 
+// Checks packed bytes that came from outside, so that a Reader can trust every Track.
+pub fn Track.from_packed(stretches: [u8], interrupts: [u8]) -> Track? {
+  var position: Size = 0, instruction_count: Size = 0, order: Size = 0
+  while not gamma.is_at_end(stretches, position) {
+    instruction_count = try Size.of(instruction_count + (try gamma.read(stretches, edit position)))
+    order = try Size.of(order + (try gamma.read(stretches, edit position)))
+  }
+
+  position = 0
+  var executed = 0
+  while not gamma.is_at_end(interrupts, position) {
+    executed += try gamma.read(interrupts, edit position)
+    if executed > instruction_count { return none }
+  }
+
+  Track { packed_stretches: stretches, packed_interrupts: interrupts, instruction_count }
+}
+
 pub type Writer {
   stretches: bits.Writer = bits.Writer(),
   interrupts: bits.Writer = bits.Writer(),

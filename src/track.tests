@@ -26,4 +26,27 @@ test "a track gives back what was written" (entries: List<(u32, u16)>) {
   track = writer.finish()
   expect track.stretches() == stretches and track.interrupts() == interrupts
   expect track.instruction_count == executed
+  expect Track.from_packed(track.packed_stretches, track.packed_interrupts) == track
 }
+
+fn is_accepted(stretches: [Positive], interrupts: [Positive]) -> Bool {
+  Track.from_packed(pack(stretches), pack(interrupts)) is not none
+}
+
+fn pack(numbers: [Positive]) -> List<u8> {
+  var writer = bits.Writer()
+  for number in numbers { gamma.put(edit writer, number) }
+  writer.finish()
+}
+
+test is_accepted {
+  [3, 1], [1, 2]         => true
+  [3, 1], [1, 3]         => false  // The second interrupt is after the last instruction.
+  [3, 1, 2], []          => false  // The second stretch has no order.
+  [1 << 56, 1 << 56], [] => true
+  [1 << 56, 1, 1, 1], [] => false
+  [1, 1 << 56, 1, 1], [] => false
+}
+
+expect Track.from_packed([0b11_000000, 0], []) is none
+expect Track.from_packed([0b11_000001], []) is none

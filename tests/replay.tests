@@ -1,6 +1,6 @@
 import racereplay {
-  BankCount, Period, Point, Program, Recording, Replay, Settings, Speeds, Step, WrongProgram,
-  core_count, record, record_watching,
+  BankCount, Period, Point, Program, RaceLog, Recording, Replay, Settings, Speeds, Step,
+  WrongProgram, core_count, record, record_watching,
 }
 import ./programs { program, racy_counter, random_program }
 
@@ -23,7 +23,7 @@ fn by_core(steps: [Step]) -> List<List<Step>> {
 
 fn expect_exact_replay(code: Program, settings: Settings, speeds: Speeds) {
   (recording, recorded) = full_trace(code, settings)
-  var replay = Replay(code, recording.log, speeds)
+  var replay = Replay(code, RaceLog.from_bytes(recording.log.to_bytes()), speeds)
   expect by_core(remaining_steps(edit replay)) == by_core(recorded)
   expect replay.machine == recording.machine
   expect replay.finish() == recording.machine.outcome()
