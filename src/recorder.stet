@@ -65,7 +65,7 @@ pub fn Recorder.finish(take self) -> [Track; core_count] {
     if @lanes[core].length > 0 { @close(core) }
   }
 
-  arrays.map(@lanes, lane => lane.closed.finish())
+  arrays.map(@lanes, lane => (copy lane.closed).finish())
 }
 
 fn Recorder.note_read(edit self, core: CoreId, probe: Probe) {
