@@ -11,7 +11,7 @@ pub type BankCount = Int where 1 <= it <= max_banks
 pub type Bank = Int where 0 <= it < max_banks
 
 // The bits that stand for an address. They're worked out once, and then tried on several filters.
-pub data Probe { bank: Bank, bits: u64 }
+pub data Probe { bank: Bank, bits: u64 } where bits != 0
 
 pub fn Probe.new(address: u32, bank_count: BankCount) -> Probe {
   hash = splitmix.mix(u64(address) + splitmix.increment)

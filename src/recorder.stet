@@ -12,7 +12,7 @@
 import arrays
 import ./filter { BankCount, Filter, Probe, max_banks }
 import ./gamma { Positive }
-import ./machine { Access, CoreId, core_count }
+import ./machine { Access, CoreId, Point, core_count }
 import ./track { Stretch, Track }
 
 // For each bank, the highest order of any closed stretch that used it.
@@ -28,7 +28,7 @@ type Lane {
 }
 
 pub type Recorder {
-  bank_count: BankCount,
+  pub readonly bank_count: BankCount,
   lanes: [Lane; core_count] = [Lane {}, Lane {}, Lane {}, Lane {}],
   read_orders: BankOrders = [0; max_banks],
   write_orders: BankOrders = [0; max_banks],
@@ -36,8 +36,19 @@ pub type Recorder {
 
 pub fn Recorder.new(bank_count: BankCount) -> Recorder { Recorder { bank_count } }
 
+pub fn Recorder.next_point(self, core: CoreId) -> Point {
+  Point { core, index: @lanes[core].closed.instruction_count + @lanes[core].length }
+}
+
 // Adds an instruction to its core's open stretch.
 pub inline fn Recorder.note_instruction(edit self, core: CoreId, access: Access?) {
+  claim @extends(old self)
+  claim every id: CoreId { @noted(id) == (old self).noted(id) + Int(id == core) }
+  claim @logged(core) < @noted(core)
+  claim if access is some(made) {
+    @has_noted(old self, core, Probe(made.address, @bank_count), made.stored is not none)
+  }
+
   if access is some(made) {
     probe = Probe(made.address, @bank_count)
     if made.stored is none { @note_read(core, probe) } else { @note_write(core, probe) }
@@ -48,28 +59,50 @@ pub inline fn Recorder.note_instruction(edit self, core: CoreId, access: Access?
 
 // Logs an interrupt that came just after the core's latest instruction.
 pub fn Recorder.note_interrupt(edit self, core: CoreId) {
-  edit lane = @lanes[core]
-  lane.closed.add_interrupt(lane.closed.instruction_count + lane.length)
+  claim @extends(old self)
+
+  @lanes[core].closed.add_interrupt(@next_point(core).index)
 }
 
 // Orders a core's open stretch after all the others, so that its latest instruction is replayed
 // last.
 pub fn Recorder.order_last(edit self, core: CoreId) {
+  claim @extends(old self)
+
   for other in 0..core_count {
+    invariant @extends(old self)
+
     if other != core { @lanes[core].raise_above(@lanes[other].order) }
   }
 }
 
-pub fn Recorder.finish(take self) -> [Track; core_count] {
+pub fn Recorder.close_all(edit self) {
+  claim @extends(old self)
+  claim every core: CoreId { @logged(core) == (old self).noted(core) }
+
   for core in 0..core_count {
+    invariant @extends(old self) and @has_same_instructions(old self)
+    invariant every done in 0..core { @lanes[done].length == 0 }
+
     if @lanes[core].length > 0 { @close(core) }
   }
+}
 
+pub fn Recorder.finish(take self) -> [Track; core_count] {
+  @close_all()
   arrays.map(@lanes, lane => (copy lane.closed).finish())
 }
 
 fn Recorder.note_read(edit self, core: CoreId, probe: Probe) {
+  claim @extends(old self) and @has_same_instructions(old self)
+  claim @has_noted(old self, core, probe, false)
+
   for other in 0..core_count {
+    invariant @extends(old self) and @has_same_instructions(old self)
+    invariant every done in 0..other {
+      done == core or @lanes[done].length == 0 or not @lanes[done].writes.may_have(probe)
+    }
+
     if other != core and @lanes[other].writes.may_have(probe) { @close(other) }
   }
 
@@ -79,7 +112,15 @@ fn Recorder.note_read(edit self, core: CoreId, probe: Probe) {
 
 // An atomic instruction counts as just a write, which conflicts with all that its read would.
 fn Recorder.note_write(edit self, core: CoreId, probe: Probe) {
+  claim @extends(old self) and @has_same_instructions(old self)
+  claim @has_noted(old self, core, probe, true)
+
   for other in 0..core_count {
+    invariant @extends(old self) and @has_same_instructions(old self)
+    invariant every done in 0..other {
+      done == core or @lanes[done].length == 0 or not @lanes[done].may_have_touched(probe)
+    }
+
     if other != core and @lanes[other].may_have_touched(probe) { @close(other) }
   }
 
@@ -89,6 +130,10 @@ fn Recorder.note_write(edit self, core: CoreId, probe: Probe) {
 
 // Logs a core's open stretch, and starts its next one.
 fn Recorder.close(edit self, core: CoreId) {
+  claim @extends(old self) and @has_same_instructions(old self)
+  claim @lanes[core].length == 0
+  claim every other: CoreId { other == core or identical(@lanes[other], old @lanes[other]) }
+
   edit lane = @lanes[core]
   lane.closed.add_stretch(Stretch { length: lane.length, order: lane.order })
   retire(edit lane.reads, lane.order, edit @read_orders)
@@ -99,7 +144,18 @@ fn Recorder.close(edit self, core: CoreId) {
 
 // Empties a closed stretch's filter, and leaves the stretch's order on each bank that it used.
 fn retire(edit accesses: Filter, order: Positive, edit orders: BankOrders) {
-  for bank in accesses.used_banks { orders[bank] = max(orders[bank], order) }
+  claim every bank in 0..max_banks { orders[bank] >= (old orders)[bank] }
+  claim every probe: Probe {
+    if (old accesses).may_have(probe) { orders[probe.bank] >= order }
+  }
+
+  for at, bank in accesses.used_banks {
+    invariant every any_bank in 0..max_banks { orders[any_bank] >= (old orders)[any_bank] }
+    invariant every done in accesses.used_banks[..at] { orders[done] >= order }
+
+    orders[bank] = max(orders[bank], order)
+  }
+
   accesses.clear()
 }
 
@@ -108,3 +164,65 @@ fn Lane.may_have_touched(self, probe: Probe) -> Bool {
 }
 
 fn Lane.raise_above(edit self, order: Size) { @order = max(@order, order + 1) }
+
+// The rest of this file defines the terms that its claims use. proved.stet draws the conclusion.
+
+// How many of a core's instructions are in closed stretches, and how many have been seen at all.
+pub spec fn Recorder.logged(self, core: CoreId) -> Int { @lanes[core].closed.instruction_count }
+pub spec fn Recorder.noted(self, core: CoreId) -> Int { @logged(core) + @lanes[core].length }
+
+pub spec fn Recorder.is_logged(self, point: Point) -> Bool { point.index < @logged(point.core) }
+pub spec fn Recorder.is_noted(self, point: Point) -> Bool { point.index < @noted(point.core) }
+
+pub spec fn Recorder.order_of(self, point: Point) -> Int {
+  lane = @lanes[point.core]
+  if @is_logged(point) { lane.closed.orders[point.index] } else { lane.order }
+}
+
+// Whether a past access still shows: in its core's filter, or else in the order left on its bank.
+pub spec fn Recorder.remembers(self, point: Point, probe: Probe, is_write: Bool) -> Bool {
+  if @is_logged(point) {
+    @order_of(point) <= if is_write { @write_orders[probe.bank] } else { @read_orders[probe.bank] }
+  } else {
+    @is_noted(point) and @lanes[point.core].shows(probe, is_write)
+  }
+}
+
+spec fn Lane.shows(self, probe: Probe, is_write: Bool) -> Bool {
+  if is_write { @writes.may_have(probe) } else { @reads.may_have(probe) }
+}
+
+// Whether nothing has been forgotten since `earlier`, no logged order has changed, and no open
+// stretch's order has fallen.
+pub spec fn Recorder.extends(self, earlier: Recorder) -> Bool {
+  @bank_count == earlier.bank_count
+    and every point: Point, probe: Probe, is_write: Bool {
+      if earlier.remembers(point, probe, is_write) { @remembers(point, probe, is_write) }
+    }
+    and every point: Point {
+      if earlier.is_logged(point) {
+        @is_logged(point) and @order_of(point) == earlier.order_of(point)
+      } else if earlier.is_noted(point) {
+        @is_noted(point) and @order_of(point) >= earlier.order_of(point)
+      }
+    }
+}
+
+spec fn Recorder.has_same_instructions(self, earlier: Recorder) -> Bool {
+  every core: CoreId { @noted(core) == earlier.noted(core) }
+}
+
+// Whether a core's open stretch shows an access, and comes after all that conflicts with it.
+pub spec fn Recorder.has_noted(
+  self,
+  earlier: Recorder,
+  core: CoreId,
+  probe: Probe,
+  is_write: Bool,
+) -> Bool {
+  @lanes[core].shows(probe, is_write) and every past: Point, was_write: Bool {
+    if past.core != core and (is_write or was_write) and earlier.remembers(past, probe, was_write) {
+      @is_logged(past) and @order_of(past) < @lanes[core].order
+    }
+  }
+}

@@ -39,19 +39,29 @@ pub type Writer {
   stretches: bits.Writer = bits.Writer(),
   interrupts: bits.Writer = bits.Writer(),
   pub readonly instruction_count: Size = 0,
-  pub readonly last_order: Size = 0,
-  pub readonly last_interrupt: Size = 0,
+  last_order: Size = 0,
+  last_interrupt: Size = 0,
+
+  // For each instruction that's been logged, the order of its stretch.
+  pub readonly orders: ProofOnly<List<Positive>> = proof_only([]),
 }
+  claim @orders.size == @instruction_count
 
 pub fn Writer.new() -> Writer { Writer {} }
 
 pub fn Writer.add_stretch(edit self, stretch: Stretch) {
   require stretch.order > @last_order
+  claim @orders == old @orders + orders_in(stretch)
 
   gamma.put(edit @stretches, stretch.length)
   gamma.put(edit @stretches, stretch.order - @last_order)
   @instruction_count += stretch.length
   @last_order = stretch.order
+  @orders = proof_only(@orders + orders_in(stretch))
+}
+
+spec fn orders_in(stretch: Stretch) -> [Positive] {
+  range_list(0, stretch.length).map(_ => stretch.order)
 }
 
 // Logs an interrupt that came when the core had run this many instructions.
