@@ -94,11 +94,29 @@ fn hash_number(hash: u64, number: u64) -> u64 {
 internal inline fn Machine.step(edit self, core: CoreId) -> Step {
   require @cores[core].status is :running
 
+  // The recorder only knows what a step reports, so a step mustn't change anything else that's
+  // shared.
+  claim every other: CoreId { other == core or @cores[other] == old @cores[other] }
+  claim @memory.size == old @memory.size
+  claim every address, word in old @memory { @memory[address] == result.leaves(address, word) }
+  claim if result.access is some(access) and access.loaded is some(value) {
+    (old @memory).get(access.address) == value
+  }
+
   point = Point { core, index: @cores[core].executed }
   pc = @cores[core].pc
   access = @cores[core].step(core, @code, edit @memory)
   if access?.loaded is some(value) { @load_hashes[core] = hash_number(@load_hashes[core], value) }
   Step { point, pc, access }
+}
+
+// What a word of memory holds after a step, going by the step's own report.
+spec fn Step.leaves(self, address: Int, before: u32) -> u32 {
+  if @access is some(access) and access.address == address {
+    access.stored else before
+  } else {
+    before
+  }
 }
 
 pub fn Core.is_interruptible(self) -> Bool { @interrupts_enabled and @status is :running }

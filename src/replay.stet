@@ -145,12 +145,23 @@ fn Replay.diverge(edit self) -> Diverged {
 }
 
 fn ready_cores(lanes: [Lane; core_count]) -> [Bool; core_count] {
+  claim every core, lane in lanes {
+    result[core] == (lane.stretch_left > 0 and not any other in lanes { lane.waits_for(other) })
+  }
+
+  // No log can leave the cores all waiting for each other.
+  claim result.has(true) == any lane in lanes { lane.stretch_left > 0 }
+
   var lowest = Int.max_value()
   for lane in lanes {
     if lane.stretch_left > 0 { lowest = min(lowest, lane.order) }
   }
 
   arrays.map(lanes, lane => (lane.stretch_left > 0) & (lane.order == lowest))
+}
+
+spec fn Lane.waits_for(self, other: Lane) -> Bool {
+  other.stretch_left > 0 and other.order < @order
 }
 
 fn Lane.new(logged: Track) -> Lane {
