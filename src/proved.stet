@@ -49,8 +49,6 @@ fn note_all(edit recorder: Recorder, events: [Event]) {
   claim recorder.extends(old recorder)
 
   for event in events {
-    invariant recorder.extends(old recorder)
-
     match event {
       :instruction(core, access) => recorder.note_instruction(core, access)
       :interrupt(core) => recorder.note_interrupt(core)

@@ -70,8 +70,6 @@ pub fn Recorder.order_last(edit self, core: CoreId) {
   claim @extends(old self)
 
   for other in 0..core_count {
-    invariant @extends(old self)
-
     if other != core { @lanes[core].raise_above(@lanes[other].order) }
   }
 }
@@ -82,7 +80,6 @@ pub fn Recorder.close_all(edit self) {
 
   for core in 0..core_count {
     invariant @extends(old self) and @has_same_instructions(old self)
-    invariant every done in 0..core { @lanes[done].length == 0 }
 
     if @lanes[core].length > 0 { @close(core) }
   }
@@ -149,9 +146,8 @@ fn retire(edit accesses: Filter, order: Positive, edit orders: BankOrders) {
     if (old accesses).may_have(probe) { orders[probe.bank] >= order }
   }
 
-  for at, bank in accesses.used_banks {
+  for bank in accesses.used_banks {
     invariant every any_bank in 0..max_banks { orders[any_bank] >= (old orders)[any_bank] }
-    invariant every done in accesses.used_banks[..at] { orders[done] >= order }
 
     orders[bank] = max(orders[bank], order)
   }
