@@ -9,6 +9,10 @@ pub const core_count = 4
 
 pub type CoreId = Int where 0 <= it < core_count
 
+pub inline fn per_core<T, E>(make: fn(CoreId) -> T fails E) -> [T; core_count] {
+  [make(0), make(1), make(2), make(3)]
+}
+
 // Decoded code, and the words that memory holds at the start.
 pub type Program { code: List<Instruction>, memory: List<u32>, internal readonly fingerprint: u64 }
 

@@ -8,10 +8,9 @@
 //            after its size as a LEB128 number
 //   4 bytes  the CRC-32 of all that
 
-import arrays
 import crc
 import cursor { Cursor }
-import ./machine { CoreId, core_count }
+import ./machine { CoreId, core_count, per_core }
 import ./track { Stretch, Track }
 
 const signature: [u8] = ['R', 'A', 'C', 'E', 1]
@@ -81,7 +80,7 @@ fn read_fields(fields: [u8]) -> RaceLog {
   var input = cursor.new(fields)
   program_fingerprint = input.le64()
   final_digest = input.le64()
-  tracks = arrays.map([0; core_count], _ => read_track(edit input))
+  tracks = per_core(_ => read_track(edit input))
   if not input.is_at_end() { fail BadLog.damaged }
   RaceLog { tracks, program_fingerprint, final_digest }
 }

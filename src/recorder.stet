@@ -9,10 +9,9 @@
 // 2. The accessing core's own stretch is raised above the order that's been left on the bank.
 //    That's safe, since nothing has been ordered after a stretch that's still open.
 
-import arrays
 import ./filter { BankCount, Filter, Probe, max_banks }
 import ./gamma { Positive }
-import ./machine { Access, CoreId, Point, core_count }
+import ./machine { Access, CoreId, Point, core_count, per_core }
 import ./track { Stretch, Track }
 
 // For each bank, the highest order of any closed stretch that used it.
@@ -87,7 +86,7 @@ pub fn Recorder.close_all(edit self) {
 
 pub fn Recorder.finish(take self) -> [Track; core_count] {
   @close_all()
-  arrays.map(@lanes, lane => (copy lane.closed).finish())
+  per_core(core => replace(edit @lanes[core].closed, track.Writer()).finish())
 }
 
 fn Recorder.note_read(edit self, core: CoreId, probe: Probe) {

@@ -1,8 +1,7 @@
 // Runs a program at random speeds and with random interrupts, while a Recorder watches.
 
-import arrays
 import ./filter { BankCount }
-import ./machine { Machine, Program, Step }
+import ./machine { Machine, Program, Step, per_core }
 import ./race_log { RaceLog }
 import ./recorder { Recorder }
 import ./scheduler { Scheduler, Speeds }
@@ -32,7 +31,7 @@ pub fn record(program: Program, settings: Settings, watch: fn(Step)) -> Recordin
   var instructions_left: Int = settings.instruction_limit else Int.max_value()
 
   while instructions_left > 0 {
-    is_running = arrays.map(machine.cores, core => core.status is :running)
+    is_running = per_core(core => machine.cores[core].status is :running)
     turn = scheduler.next_turn(is_running) else break
     for _ in 0..min(turn.length, instructions_left) {
       var step = machine.step(turn.core)

@@ -1,8 +1,7 @@
 // Runs a program again from its log. The cores run at new speeds, except that each stretch waits
 // for those with a lower order.
 
-import arrays
-import ./machine { CoreId, Machine, Outcome, Point, Program, Step, core_count }
+import ./machine { CoreId, Machine, Outcome, Point, Program, Step, core_count, per_core }
 import ./race_log { RaceLog }
 import ./scheduler { Scheduler, Speeds, Turn }
 import ./track { Track }
@@ -59,7 +58,7 @@ pub type Replay {
 pub fn Replay.new(program: Program, take log: RaceLog, speeds: Speeds = Speeds {}) -> Replay
     fails WrongProgram | Diverged {
   if log.program_fingerprint != program.fingerprint { fail WrongProgram {} }
-  lanes = arrays.map(log.tracks, logged => Lane(logged))
+  lanes = per_core(core => Lane(log.tracks[core]))
   var replay = Replay { machine: Machine(program), log, scheduler: Scheduler(speeds), lanes }
   replay.start_turn()
   replay
@@ -157,7 +156,7 @@ fn ready_cores(lanes: [Lane; core_count]) -> [Bool; core_count] {
     if lane.stretch_left > 0 { lowest = min(lowest, lane.order) }
   }
 
-  arrays.map(lanes, lane => (lane.stretch_left > 0) & (lane.order == lowest))
+  per_core(core => (lanes[core].stretch_left > 0) & (lanes[core].order == lowest))
 }
 
 spec fn Lane.waits_for(self, other: Lane) -> Bool {

@@ -12,9 +12,9 @@ fn digest_in_core_order() -> u64 {
 }
 
 fn forged_replay(orders: [Size; core_count], length: Size = 3, interrupt: Size? = none) -> Replay {
-  tracks = arrays.map(orders, order => {
+  tracks = per_core(core => {
     var writer = track.Writer()
-    writer.add_stretch(Stretch { length, order })
+    writer.add_stretch(Stretch { length, order: orders[core] })
     if interrupt is some(executed) { writer.add_interrupt(executed) }
     writer.finish()
   })
