@@ -46,5 +46,13 @@ test complaint {
   "jump 1 +"         => `line 1: "" isn't a 32-bit number or a known name`
   "top:\ntop = 1"    => `line 2: "top" is defined twice`
   "r1: halt"         => `line 1: "r1" can't be a name`
+  ": halt"           => `line 1: "" can't be a name`
   "2nd = 2"          => `line 1: "2nd" can't be a name`
+}
+
+test "a line of one character is blank, a comment or a mistake" {
+  for byte in u8(0)..128 {
+    line = "{Char(byte)}"
+    expect (complaint(line) == "accepted") == (byte.is_space() or line == ";")
+  }
 }

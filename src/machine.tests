@@ -7,7 +7,11 @@ fn boot(source: Str) -> Machine {
 
 fn run(source: Str) -> Machine {
   var machine = boot(source)
-  while machine.cores[2].status is :running { _ = machine.step(2) }
+  for _ in 0..100 {
+    if machine.cores[2].status is :running { _ = machine.step(2) }
+  }
+
+  expect machine.cores[2].status is not :running
   machine
 }
 

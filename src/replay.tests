@@ -39,3 +39,6 @@ test "a log with the wrong order, lengths or interrupts diverges, and stays that
   expect replay.finish() fails Diverged {}
   expect replay.step() fails Diverged {}
 }
+
+expect "{WrongProgram {}}" == "the log was recorded with other code, or other starting memory"
+expect "{BadPoint.not_in_log}" == "the recorded run has no such instruction"
