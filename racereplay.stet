@@ -4,6 +4,8 @@
 pub module
 
 import ./src/assembler
+import ./src/filter
+import ./src/gamma
 import ./src/instruction
 import ./src/machine
 import ./src/race_log
@@ -12,21 +14,6 @@ import ./src/replay
 import ./src/scheduler
 import ./src/timer
 import ./src/track
-import ./src/filter
-import ./src/gamma
-
-pub type Positive = gamma.Positive
-
-pub type BurstLength = scheduler.BurstLength
-
-pub type Rate = scheduler.Rate
-
-pub type Period = timer.Period
-pub type BankCount = filter.BankCount
-
-pub type Status = machine.Status
-
-pub type Mistake = assembler.Mistake
 
 pub const core_count = machine.core_count
 
@@ -34,11 +21,13 @@ pub const core_count = machine.core_count
 pub type Program = machine.Program
 pub type BadCode = instruction.BadCode
 pub type BadAssembly = assembler.BadAssembly
+pub type Mistake = assembler.Mistake
 
 // What a run does
 pub type Machine = machine.Machine
 pub type Core = machine.Core
 pub type CoreId = machine.CoreId
+pub type Status = machine.Status
 pub type Point = machine.Point
 pub type Step = machine.Step
 pub type Access = machine.Access
@@ -48,10 +37,17 @@ pub type Fault = machine.Fault
 // Recording
 pub type Settings = recording.Settings
 pub type Speeds = scheduler.Speeds
+pub type Rate = scheduler.Rate
+pub type BurstLength = scheduler.BurstLength
+pub type Period = timer.Period
+pub type BankCount = filter.BankCount
 pub type Recording = recording.Recording
+
+// Logs
 pub type RaceLog = race_log.RaceLog
 pub type BadLog = race_log.BadLog
 pub type Stretch = track.Stretch
+pub type Positive = gamma.Positive
 
 // Replaying
 pub type Replay = replay.Replay
