@@ -1,6 +1,6 @@
 import racereplay {
   BankCount, Period, Point, Program, RaceLog, Recording, Replay, Settings, Speeds, Step,
-  WrongProgram, core_count, record, record_watching,
+  WrongProgram, assemble, core_count, record, record_watching,
 }
 import ./programs { program, racy_counter, random_program }
 
@@ -103,6 +103,42 @@ test "a log is refused for other code or other memory" {
   log = record(program("move r1, 1\n halt")).log
   expect Replay(program("move r1, 2\n halt"), log) fails WrongProgram {}
   expect Replay(program("move r1, 1\n halt", 9), log) fails WrongProgram {}
+}
+
+// The program never reads its memory, so only the fingerprint can tell these apart.
+test "a log is refused if any one word of memory differs" (words: List<u32>, bit: u8) {
+  code = assemble("halt")
+  memory = words + [0]
+  log = record(Program(code, memory)).log
+  expect Replay(Program(code, memory), log) succeeds
+  for address in 0..memory.size {
+    var changed = copy memory
+    changed[address] ^= u32(1) << (bit % 32)
+    expect Replay(Program(code, changed), log) fails WrongProgram {}
+  }
+}
+
+test "a log is refused if words have moved, or the last of many differs" {
+  (recorded, other): (List<u32>, List<u32>) = each(
+    ([1, 2], [2, 1]),
+    ([0, 7], [7, 0]),
+    ([7, 7], [8, 8]),
+    ([], [0]),
+    (List.filled(100_000, u32(0)) + [1], List.filled(100_000, u32(0)) + [2]),
+  )
+
+  log = record(Program(assemble("halt"), recorded)).log
+  expect Replay(Program(assemble("halt"), other), log) fails WrongProgram {}
+}
+
+test "a log is refused if any byte of code differs, even one that never runs" {
+  code = assemble("halt\n add r2, r4, r6 + 8\n halt")
+  log = record(Program(code, [0])).log
+  for offset in 0..code.size {
+    var changed = copy code
+    changed[offset] ^= 1
+    expect Replay(Program(changed, [0]), log) fails WrongProgram {}
+  }
 }
 
 test "a replay can stop before every instruction, and go on as if it hadn't" {
