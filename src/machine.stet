@@ -70,9 +70,20 @@ pub fn Machine.outcome(self) -> Outcome {
   if @cores.all(core => core.status is :halted) { :halted } else { :unfinished }
 }
 
-// A hash of the memory, the cores' registers and every value that each has loaded. Two runs that
-// only differ in how they interleaved unrelated instructions have the same digest.
+// A hash of the memory, all of each core's state and every value that each has loaded. Two runs
+// that only differ in how they interleaved unrelated instructions have the same digest.
 internal fn Machine.digest(self) -> u64 {
+  var hash = @partial_digest()
+  for core in @cores {
+    hash = hash_words(hash, core.status.words())
+    hash = hash_words(hash, [u32(core.interrupts_enabled), core.handler_pc, core.resume_pc])
+  }
+
+  hash
+}
+
+// The digest that logs of version 1 hold. It leaves out each core's status and interrupt state.
+internal fn Machine.partial_digest(self) -> u64 {
   var hash = hash_words(0, @memory)
   for id, core in @cores {
     hash = hash_words(hash, core.registers)
@@ -82,6 +93,16 @@ internal fn Machine.digest(self) -> u64 {
   }
 
   hash
+}
+
+fn Status.words(self) -> [u32; 2] {
+  match self {
+    :running => [0, 0]
+    :halted => [1, 0]
+    :faulted(:trap(code)) => [2, code]
+    :faulted(:bad_address(address)) => [3, address]
+    :faulted(:outside_code) => [4, 0]
+  }
 }
 
 fn hash_words(start: u64, words: [u32]) -> u64 {

@@ -104,3 +104,53 @@ test "the digest shows a load that differs, even if its value was thrown away" {
   expect digest_after([0, 1, 0, 1]) == digest_after([1, 0, 1, 0])
   expect digest_after([0, 1, 0, 1]) != digest_after([0, 0, 1, 1])
 }
+
+// Returns copies of a core that each differ from it in one part.
+fn variations(core: Core) -> List<Core> {
+  var cores: List<Core> = [
+    Core { ..core, pc: core.pc ^ 1 },
+    Core { ..core, executed: core.executed / 2 + Int(core.executed == 0) },
+    Core { ..core, interrupts_enabled: not core.interrupts_enabled },
+    Core { ..core, handler_pc: core.handler_pc ^ 1 },
+    Core { ..core, resume_pc: core.resume_pc ^ 1 },
+  ]
+
+  for register in 0..register_count {
+    var changed = core
+    changed.registers[register] ^= 1
+    cores.push(changed)
+  }
+
+  cores
+}
+
+test "the digest shows a change to any register, count or interrupt state" (core: Core) {
+  var machine = boot("halt")
+  id = each(0..core_count)
+  machine.cores[id] = core
+  digest = machine.digest()
+  for changed in variations(core) {
+    machine.cores[id] = changed
+    expect machine.digest() != digest
+  }
+}
+
+test "the digest tells every status of every core apart" {
+  faults: List<Fault> = [:trap(0), :trap(1), :bad_address(0), :bad_address(1), :outside_code]
+  var digests = Set.of([boot("halt").digest()])
+  for id in 0..core_count {
+    for status in faults.map(fault => Status.faulted(fault)) + [:halted] {
+      var machine = boot("halt")
+      machine.cores[id].status = status
+      digests.add(machine.digest())
+    }
+  }
+
+  expect digests.size == 1 + core_count * 6
+}
+
+test "the digest shows a change to any word of memory" {
+  var machine = boot("halt")
+  machine.memory[each(0, 1)] += 1
+  expect machine.digest() != boot("halt").digest()
+}

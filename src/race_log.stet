@@ -1,20 +1,26 @@
 // All that's kept of a run. It has no addresses, no loaded values and no speeds. As bytes, with
 // each number's lowest byte first, it's:
 //
-//   5 bytes  "RACE", and the format's version, which is 1
+//   5 bytes  "RACE", and the format's version, which is 2
 //   8 bytes  the program's fingerprint
 //   8 bytes  the machine's final digest
 //   varies   each core's packed stretches and then its packed interrupts (see track.stet), each
 //            after its size as a LEB128 number
 //   4 bytes  the CRC-32 of all that
+//
+// Version 1 is still read. It only differs in having the machine's partial digest.
 
 import crc
 import cursor { Cursor }
-import ./machine { CoreId, core_count, per_core }
+import ./machine { CoreId, Machine, core_count, per_core }
 import ./track { Stretch, Track }
 
-const signature: [u8] = ['R', 'A', 'C', 'E', 1]
+const signature: [u8] = ['R', 'A', 'C', 'E']
+const header_size = 5
 const checksum_size = 4
+const latest_version = 2
+
+type Version = u8 where 1 <= it <= latest_version
 
 pub type BadLog = unknown_format | damaged
 
@@ -28,11 +34,12 @@ pub BadLog is Shown {
 }
 
 pub type RaceLog {
+  version: Version,
   internal readonly tracks: [Track; core_count],
 
   // A replay doesn't follow these. It checks that it has the right program, and made the same run.
   internal readonly program_fingerprint: u64,
-  internal readonly final_digest: u64,
+  final_digest: u64,
 }
 
 pub RaceLog is Equal
@@ -42,7 +49,12 @@ internal fn RaceLog.new(
   program_fingerprint: u64,
   final_digest: u64,
 ) -> RaceLog {
-  RaceLog { tracks, program_fingerprint, final_digest }
+  RaceLog { version: latest_version, tracks, program_fingerprint, final_digest }
+}
+
+// Whether the recorded run left its machine in this state, as far as a hash can tell.
+internal fn RaceLog.ends_with(self, machine: Machine) -> Bool {
+  @final_digest == if @version == 1 { machine.partial_digest() } else { machine.digest() }
 }
 
 pub fn RaceLog.instruction_count(self, core: CoreId) -> Size { @tracks[core].instruction_count }
@@ -54,6 +66,7 @@ pub fn RaceLog.interrupts(self, core: CoreId) -> List<Size> { @tracks[core].inte
 
 pub fn RaceLog.to_bytes(self) -> List<u8> {
   var bytes = copy signature
+  bytes.push(@version)
   bytes.put_le64(@program_fingerprint)
   bytes.put_le64(@final_digest)
   for logged in @tracks {
@@ -69,20 +82,25 @@ pub fn RaceLog.from_bytes(bytes: [u8]) -> RaceLog fails BadLog {
   claim never panics
   claim terminates
 
-  if not bytes.starts_with(signature) { fail BadLog.unknown_format }
+  version = read_version(bytes) else fail BadLog.unknown_format
   end = bytes.size - checksum_size
-  fields = bytes.slice(signature.size, end) else fail BadLog.damaged
+  fields = bytes.slice(header_size, end) else fail BadLog.damaged
   if bytes.le32(end) != crc.crc32(0, bytes[..end]) { fail BadLog.damaged }
-  read_fields(fields) catch cursor.Error(_) { fail BadLog.damaged }
+  read_fields(version, fields) catch cursor.Error(_) { fail BadLog.damaged }
 }
 
-fn read_fields(fields: [u8]) -> RaceLog {
+fn read_version(bytes: [u8]) -> Version? {
+  if not bytes.starts_with(signature) { return none }
+  Version.of(try bytes.get(signature.size))
+}
+
+fn read_fields(version: Version, fields: [u8]) -> RaceLog {
   var input = cursor.new(fields)
   program_fingerprint = input.le64()
   final_digest = input.le64()
   tracks = per_core(_ => read_track(edit input))
   if not input.is_at_end() { fail BadLog.damaged }
-  RaceLog { tracks, program_fingerprint, final_digest }
+  RaceLog { version, tracks, program_fingerprint, final_digest }
 }
 
 fn read_track(edit input: Cursor) -> Track {

@@ -9,7 +9,7 @@ fn sample() -> RaceLog {
 
 fn with_checksum(bytes: [u8]) -> List<u8> { concat([bytes, crc.crc32(0, bytes).le_bytes()]) }
 
-const header: [u8] = ['R', 'A', 'C', 'E', 1, 2, 1, 0, 0, 0, 0, 0, 0, 4, 3, 0, 0, 0, 0, 0, 0]
+const header: [u8] = ['R', 'A', 'C', 'E', 2, 2, 1, 0, 0, 0, 0, 0, 0, 4, 3, 0, 0, 0, 0, 0, 0]
 
 test "the format, worked by hand" {
   bytes = with_checksum(concat([header, [1, 0b011_1_0000, 1, 0b010_00000, 0, 0, 0, 0, 0, 0]]))
@@ -40,4 +40,19 @@ test "a right checksum doesn't excuse wrong contents" {
   expect refusal(with_checksum(concat([header, [0, 0, 0, 0, 0, 0, 0]]))) == :damaged
   expect refusal(with_checksum(concat([header, [0, 0, 0, 0, 0, 0, 0, 0, 0]]))) == :damaged
   expect refusal(with_checksum(concat([header, [1, 0x80, 0, 0, 0, 0, 0, 0, 0]]))) == :damaged
+}
+
+test "a version that's unknown is refused, even with a right checksum" {
+  var bytes = concat([header, [0, 0, 0, 0, 0, 0, 0, 0]])
+  bytes[4] = each(0, 3, 255)
+  expect refusal(with_checksum(bytes)) == :unknown_format
+}
+
+test "a log of either version checks the end of its run" {
+  program = machine.Program([0; 8], [0])
+  var halted = Machine(program)
+  _ = halted.step(0)
+  (version, final_digest): (Version, u64) = each((1, halted.partial_digest()), (2, halted.digest()))
+  log = RaceLog { ..sample(), version, final_digest }
+  expect log.ends_with(halted) and not log.ends_with(Machine(program))
 }

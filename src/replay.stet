@@ -130,7 +130,7 @@ fn Replay.interrupt(edit self, core: CoreId) {
 fn Replay.start_turn(edit self) {
   if @scheduler.next_turn(ready_cores(@lanes)) is some(turn) {
     @turn = Turn { ..turn, length: min(turn.length, @lanes[turn.core].stretch_left) }
-  } else if @machine.digest() == @log.final_digest {
+  } else if @log.ends_with(@machine) {
     @state = :ended
   } else {
     fail @diverge()

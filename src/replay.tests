@@ -42,3 +42,21 @@ test "a log with the wrong order, lengths or interrupts diverges, and stays that
 
 expect "{WrongProgram {}}" == "the log was recorded with other code, or other starting memory"
 expect "{BadPoint.not_in_log}" == "the recorded run has no such instruction"
+
+test "a log diverges if it only differs in an interrupt that leaves the pc where it was" {
+  program = Program(assemble("enable 1"), [])
+  var recorded = Machine(program), writer = track.Writer()
+  _ = recorded.step(0)
+  writer.add_stretch(Stretch { length: 1, order: 1 })
+  is_interrupted = each(false, true)
+  if is_interrupted { writer.add_interrupt(1) }
+  empty = track.Writer().finish()
+  log = RaceLog([writer.finish(), empty, empty, empty], program.fingerprint, recorded.digest())
+
+  var replay = Replay(program, log)
+  if is_interrupted {
+    expect replay.finish() fails Diverged {}
+  } else {
+    expect replay.finish() == :unfinished
+  }
+}
