@@ -136,7 +136,7 @@ internal inline fn Machine.step(edit self, core: CoreId) -> Step {
 }
 
 // What a word of memory holds after a step, going by the step's own report.
-spec fn Step.leaves(self, address: Int, before: u32) -> u32 {
+pub spec fn Step.leaves(self, address: Int, before: u32) -> u32 {
   if @access is some(access) and access.address == address {
     access.stored else before
   } else {
@@ -231,4 +231,73 @@ fn Core.set(edit self, register: Register, value: u32) {
 fn Core.stop(edit self, status: Status) -> Access? {
   @status = status
   none
+}
+
+// The rest of this file is for proofs. It describes a step by running the code above on a copy.
+
+pub spec fn Machine.can_run(self, core: CoreId) -> Bool {
+  @cores[core].status is :running and @cores[core].executed < 1 << 56
+}
+
+spec fn Machine.stepped(self, core: CoreId) -> (Machine, Step) {
+  require @can_run(core)
+
+  var next = self
+  step = next.step(core)
+  (next, step)
+}
+
+// Whether a step is what its core would do next, with an interrupt only if the core could take one.
+pub spec fn Machine.allows(self, step: Step) -> Bool {
+  core = step.point.core
+  if not @can_run(core) { return false }
+  (next, plain) = @stepped(core)
+  step == Step { ..plain, is_interrupted: step.is_interrupted }
+    and (next.cores[core].is_interruptible() or not step.is_interrupted)
+}
+
+// The machine after a step and its interrupt.
+pub spec fn Machine.after(self, step: Step) -> Machine {
+  require @allows(step)
+
+  var next = @stepped(step.point.core).0
+  if step.is_interrupted { next.interrupt(step.point.core) }
+  next
+}
+
+pub spec fn Machine.has_same_core(self, other: Machine, core: CoreId) -> Bool {
+  @cores[core] == other.cores[core] and @load_hashes[core] == other.load_hashes[core]
+}
+
+pub spec fn Machine.has_same_program(self, other: Machine) -> Bool {
+  @code == other.code and @memory.size == other.memory.size
+}
+
+// Whether memory holds the value that a step reports loading, if it reports one.
+pub spec fn Machine.holds_load(self, step: Step) -> Bool {
+  if step.access is some(access) and access.loaded is some(value) {
+    @memory.get(access.address) == value
+  }
+}
+
+// Every read is reported: a step does just the same if all the other words and cores are changed.
+pub proof fn step_reads_what_it_reports(machine: Machine, other: Machine, step: Step) {
+  require machine.allows(step)
+  require other.has_same_program(machine), other.has_same_core(machine, step.point.core)
+  require other.holds_load(step)
+  claim other.allows(step)
+  claim other.after(step).has_same_core(machine.after(step), step.point.core)
+}
+
+// Every change is reported too, counting the interrupt.
+pub proof fn step_changes_what_it_reports(machine: Machine, step: Step) {
+  require machine.allows(step)
+
+  spec core = step.point.core
+  spec next = machine.after(step)
+  claim machine.holds_load(step) and next.has_same_program(machine)
+  claim every address, word in machine.memory { next.memory[address] == step.leaves(address, word) }
+  claim every other: CoreId { other == core or next.has_same_core(machine, other) }
+  claim step.point.index == machine.cores[core].executed
+  claim next.cores[core].executed == step.point.index + 1
 }
