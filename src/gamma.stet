@@ -2,21 +2,26 @@
 // A log is longest when its stretches are shortest, and this code spends only a few bits on those.
 
 import cursor/bits
+import ./bit_writer { BitWriter }
 
 must not panic
 
 pub type Positive = Size where it >= 1
 
-pub fn put(edit writer: bits.Writer, number: Positive) {
-  width = u64(number).bit_width()
-  if width <= 16 {
-    writer.put(number, 2 * width - 1)
+pub fn put(edit writer: BitWriter, number: Positive) {
+  size = code_size(number)
+  if size <= 32 {
+    writer.put(u64(number), size)
   } else {
     // The writer takes at most 32 bits at a time.
-    writer.unary(u32(width - 1))
-    for bit in reverse 0..width - 1 { writer.put(number >> bit, 1) }
+    for done in 0..size {
+      place = size - 1 - done
+      writer.put(if place < 64 { (u64(number) >> place) & 1 } else { 0 }, 1)
+    }
   }
 }
+
+fn code_size(number: Positive) -> Int { 2 * u64(number).bit_width() - 1 }
 
 // Reads the number at a position that's counted in bits. If there isn't a whole one that fits its
 // type, this returns none and leaves the position alone.

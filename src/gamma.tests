@@ -1,5 +1,5 @@
 fn pack(numbers: [Positive]) -> List<u8> {
-  var writer = bits.Writer()
+  var writer = BitWriter()
   for number in numbers { put(edit writer, number) }
   writer.finish()
 }

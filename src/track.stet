@@ -1,6 +1,6 @@
 // One core's part of a log. It stays packed in memory too, while it's written and while it's read.
 
-import cursor/bits
+import ./bit_writer { BitWriter }
 import ./gamma { Positive }
 
 // Consecutive instructions of one core. On replay, a stretch waits for every stretch that has a
@@ -36,8 +36,8 @@ pub fn Track.from_packed(stretches: [u8], interrupts: [u8]) -> Track? {
 }
 
 pub type Writer {
-  stretches: bits.Writer = bits.Writer(),
-  interrupts: bits.Writer = bits.Writer(),
+  stretches: BitWriter = BitWriter(),
+  interrupts: BitWriter = BitWriter(),
   pub readonly instruction_count: Size = 0,
   last_order: Size = 0,
   last_interrupt: Size = 0,

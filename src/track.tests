@@ -34,7 +34,7 @@ fn is_accepted(stretches: [Positive], interrupts: [Positive]) -> Bool {
 }
 
 fn pack(numbers: [Positive]) -> List<u8> {
-  var writer = bits.Writer()
+  var writer = BitWriter()
   for number in numbers { gamma.put(edit writer, number) }
   writer.finish()
 }
