@@ -171,7 +171,7 @@ pub spec fn Recorder.is_noted(self, point: Point) -> Bool { point.index < @noted
 
 pub spec fn Recorder.order_of(self, point: Point) -> Int {
   lane = @lanes[point.core]
-  if @is_logged(point) { lane.closed.orders[point.index] } else { lane.order }
+  if @is_logged(point) { lane.closed.orders()[point.index] } else { lane.order }
 }
 
 // Whether a past access still shows: in its core's filter, or else in the order left on its bank.
