@@ -12,6 +12,7 @@
 
 import crc
 import cursor { Cursor }
+import leb128
 import ./machine { CoreId, Machine, core_count, per_core }
 import ./track { Stretch, Track }
 
@@ -65,11 +66,16 @@ pub fn RaceLog.stretches(self, core: CoreId) -> List<Stretch> { @tracks[core].st
 pub fn RaceLog.interrupts(self, core: CoreId) -> List<Size> { @tracks[core].interrupts() }
 
 pub fn RaceLog.to_bytes(self) -> List<u8> {
+  claim is_saved_as(self, result)
+
   var bytes = copy signature
   bytes.push(@version)
   bytes.put_le64(@program_fingerprint)
   bytes.put_le64(@final_digest)
-  for logged in @tracks {
+  spec header = bytes
+  for core, logged in @tracks {
+    invariant bytes == header + @tracks[..core].flat_map(track_bytes)
+
     cursor.put_length_prefixed(edit bytes, logged.packed_stretches)
     cursor.put_length_prefixed(edit bytes, logged.packed_interrupts)
   }
@@ -81,6 +87,9 @@ pub fn RaceLog.to_bytes(self) -> List<u8> {
 pub fn RaceLog.from_bytes(bytes: [u8]) -> RaceLog fails BadLog {
   claim never panics
   claim terminates
+  claim every log: RaceLog {
+    if is_saved_as(log, bytes) { succeeds and result == log }
+  }
 
   version = read_version(bytes) else fail BadLog.unknown_format
   end = bytes.size - checksum_size
@@ -95,16 +104,75 @@ fn read_version(bytes: [u8]) -> Version? {
 }
 
 fn read_fields(version: Version, fields: [u8]) -> RaceLog {
+  claim every log: RaceLog {
+    if log.version == version and fields == field_bytes(log) { succeeds and result == log }
+  }
+
   var input = cursor.new(fields)
   program_fingerprint = input.le64()
   final_digest = input.le64()
-  tracks = per_core(_ => read_track(edit input))
+  tracks = read_tracks(edit input)
   if not input.is_at_end() { fail BadLog.damaged }
   RaceLog { version, tracks, program_fingerprint, final_digest }
 }
 
+fn read_tracks(edit input: Cursor) -> [Track; core_count] {
+  claim every tracks: [Track; core_count] {
+    if old input.rest == tracks.flat_map(track_bytes) {
+      succeeds and result == tracks and input.is_at_end()
+    }
+  }
+
+  per_core(core => {
+    prove every tracks: [Track; core_count] {
+      tracks[core..].flat_map(track_bytes)
+        == track_bytes(tracks[core]) + tracks[core + 1..].flat_map(track_bytes)
+    }
+
+    prove every tracks: [Track; core_count] {
+      if old input.rest == tracks.flat_map(track_bytes) {
+        input.rest == tracks[core..].flat_map(track_bytes)
+      }
+    }
+
+    read_track(edit input)
+  })
+}
+
 fn read_track(edit input: Cursor) -> Track {
+  claim every logged: Track {
+    if (old input.rest).starts_with(track_bytes(logged)) {
+      succeeds and result == logged and old input.rest == track_bytes(logged) + input.rest
+    }
+  }
+
   stretches = input.length_prefixed()
   interrupts = input.length_prefixed()
   Track.from_packed(stretches, interrupts) else fail BadLog.damaged
 }
+
+// The rest of this file is for proofs.
+
+// A saved log reads back as the same log.
+pub proof fn reads_back(log: RaceLog) { claim RaceLog.from_bytes(log.to_bytes()) == log }
+
+spec fn is_saved_as(log: RaceLog, bytes: [u8]) -> Bool {
+  end = bytes.size - checksum_size
+  end >= 0
+    and bytes[..end] == signature + [log.version] + field_bytes(log)
+    and bytes.le32(end) == crc.crc32(0, bytes[..end])
+}
+
+spec fn field_bytes(log: RaceLog) -> [u8] {
+  log.program_fingerprint.le_bytes()[..]
+    + log.final_digest.le_bytes()[..]
+    + log.tracks.flat_map(track_bytes)
+}
+
+spec fn track_bytes(logged: Track) -> [u8] {
+  opaque
+
+  with_size(logged.packed_stretches) + with_size(logged.packed_interrupts)
+}
+
+spec fn with_size(bytes: [u8]) -> [u8] { leb128.encoding(bytes.size) + bytes }
