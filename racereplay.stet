@@ -60,10 +60,10 @@ pub fn assemble(source: Str) -> List<u8> fails BadAssembly { assembler.assemble(
 
 // Runs a program until every core has halted, one has faulted, or the settings' limit is reached.
 pub fn record(program: Program, settings: Settings = Settings {}) -> Recording {
-  recording.record(program, settings, _ => {})
+  recording.record(program, settings, _ => {}).0
 }
 
 // Records the same run as `record`, and passes `watch` each instruction once it has run.
 pub fn record_watching(program: Program, settings: Settings, watch: fn(Step)) -> Recording {
-  recording.record(program, settings, watch)
+  recording.record(program, settings, watch).0
 }

@@ -136,7 +136,7 @@ internal inline fn Machine.step(edit self, core: CoreId) -> Step {
 }
 
 // What a word of memory holds after a step, going by the step's own report.
-pub spec fn Step.leaves(self, address: Int, before: u32) -> u32 {
+internal spec fn Step.leaves(self, address: Int, before: u32) -> u32 {
   if @access is some(access) and access.address == address {
     access.stored else before
   } else {
@@ -235,7 +235,11 @@ fn Core.stop(edit self, status: Status) -> Access? {
 
 // The rest of this file is for proofs. It describes a step by running the code above on a copy.
 
-pub spec fn Machine.can_run(self, core: CoreId) -> Bool {
+internal spec fn Machine.is_start_of(self, program: Program) -> Bool {
+  self == Machine { code: program.code, memory: program.memory }
+}
+
+internal spec fn Machine.can_run(self, core: CoreId) -> Bool {
   @cores[core].status is :running and @cores[core].executed < 1 << 56
 }
 
@@ -248,7 +252,7 @@ spec fn Machine.stepped(self, core: CoreId) -> (Machine, Step) {
 }
 
 // Whether a step is what its core would do next, with an interrupt only if the core could take one.
-pub spec fn Machine.allows(self, step: Step) -> Bool {
+internal spec fn Machine.allows(self, step: Step) -> Bool {
   core = step.point.core
   if not @can_run(core) { return false }
   (next, plain) = @stepped(core)
@@ -257,7 +261,7 @@ pub spec fn Machine.allows(self, step: Step) -> Bool {
 }
 
 // The machine after a step and its interrupt.
-pub spec fn Machine.after(self, step: Step) -> Machine {
+internal spec fn Machine.after(self, step: Step) -> Machine {
   require @allows(step)
 
   var next = @stepped(step.point.core).0
@@ -265,16 +269,16 @@ pub spec fn Machine.after(self, step: Step) -> Machine {
   next
 }
 
-pub spec fn Machine.has_same_core(self, other: Machine, core: CoreId) -> Bool {
+internal spec fn Machine.has_same_core(self, other: Machine, core: CoreId) -> Bool {
   @cores[core] == other.cores[core] and @load_hashes[core] == other.load_hashes[core]
 }
 
-pub spec fn Machine.has_same_program(self, other: Machine) -> Bool {
+internal spec fn Machine.has_same_program(self, other: Machine) -> Bool {
   @code == other.code and @memory.size == other.memory.size
 }
 
 // Whether memory holds the value that a step reports loading, if it reports one.
-pub spec fn Machine.holds_load(self, step: Step) -> Bool {
+internal spec fn Machine.holds_load(self, step: Step) -> Bool {
   if step.access is some(access) and access.loaded is some(value) {
     @memory.get(access.address) == value
   }

@@ -13,7 +13,8 @@
 import crc
 import cursor { Cursor }
 import leb128
-import ./machine { CoreId, Machine, core_count, per_core }
+import ./machine { CoreId, Machine, Point, Step, core_count, per_core }
+import ./run { conflict }
 import ./track { Stretch, Track }
 
 const signature: [u8] = ['R', 'A', 'C', 'E']
@@ -152,6 +153,30 @@ fn read_track(edit input: Cursor) -> Track {
 }
 
 // The rest of this file is for proofs.
+
+// For each of a core's instructions, the order of its stretch.
+internal spec fn RaceLog.orders(self, core: CoreId) -> [Int] { @tracks[core].orders() }
+
+internal spec fn RaceLog.interrupts_after(self, point: Point) -> Bool {
+  @tracks[point.core].all_interrupts().has(point.index + 1)
+}
+
+// Whether the log has the run's instructions and interrupts, and gives the earlier of each two
+// conflicting steps the lower order.
+internal spec fn RaceLog.describes(self, steps: [Step], end: Machine) -> Bool {
+  every core: CoreId { @orders(core).size == end.cores[core].executed }
+    and every step in steps { step.is_interrupted == @interrupts_after(step.point) }
+    and every earlier in 0..steps.size, later in 0..steps.size {
+      if earlier < later and conflict(steps[earlier], steps[later]) {
+        @order_of(steps[earlier].point) < @order_of(steps[later].point)
+      }
+    }
+    and @ends_with(end)
+}
+
+internal spec fn RaceLog.order_of(self, point: Point) -> Int {
+  @orders(point.core).get(point.index) else 0
+}
 
 // A saved log reads back as the same log.
 pub proof fn reads_back(log: RaceLog) { claim RaceLog.from_bytes(log.to_bytes()) == log }

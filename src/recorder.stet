@@ -11,7 +11,8 @@
 
 import ./filter { BankCount, Filter, Probe, max_banks }
 import ./gamma { Positive }
-import ./machine { Access, CoreId, Point, core_count, per_core }
+import ./machine { Access, CoreId, Point, Step, core_count, per_core }
+import ./run
 import ./track { Stretch, Track }
 
 // For each bank, the highest order of any closed stretch that used it.
@@ -39,11 +40,25 @@ pub fn Recorder.next_point(self, core: CoreId) -> Point {
   Point { core, index: @lanes[core].closed.instruction_count + @lanes[core].length }
 }
 
+// Notes a core's next instruction, and any interrupt that followed it.
+pub inline fn Recorder.note(edit self, step: Step, earlier_steps: ProofOnly<List<Step>>) {
+  proved require step.point.index == @noted(step.point.core)
+  proved require @has_seen(earlier_steps)
+  claim @has_seen(earlier_steps + [step])
+  claim every id: CoreId {
+    @noted(id) == (old self).noted(id) + Int(id == step.point.core)
+  }
+
+  @note_instruction(step.point.core, step.access)
+  if step.is_interrupted { @note_interrupt(step.point.core) }
+}
+
 // Adds an instruction to its core's open stretch.
 pub inline fn Recorder.note_instruction(edit self, core: CoreId, access: Access?) {
   claim @extends(old self)
   claim every id: CoreId { @noted(id) == (old self).noted(id) + Int(id == core) }
   claim @logged(core) < @noted(core)
+  claim @has_same_interrupts(old self)
   claim if access is some(made) {
     @has_noted(old self, core, Probe(made.address, @bank_count), made.stored is not none)
   }
@@ -58,7 +73,10 @@ pub inline fn Recorder.note_instruction(edit self, core: CoreId, access: Access?
 
 // Logs an interrupt that came just after the core's latest instruction.
 pub fn Recorder.note_interrupt(edit self, core: CoreId) {
-  claim @extends(old self)
+  claim @extends(old self) and @has_same_instructions(old self)
+  claim every id: CoreId {
+    @interrupts(id) == (old self).interrupts(id) + if id == core { [@noted(core)] } else { [] }
+  }
 
   @lanes[core].closed.add_interrupt(@next_point(core).index)
 }
@@ -66,7 +84,8 @@ pub fn Recorder.note_interrupt(edit self, core: CoreId) {
 // Orders a core's open stretch after all the others, so that its latest instruction is replayed
 // last.
 pub fn Recorder.order_last(edit self, core: CoreId) {
-  claim @extends(old self)
+  claim @extends(old self) and @has_same_instructions(old self)
+  claim @has_same_interrupts(old self)
 
   for other in 0..core_count {
     if other != core { @lanes[core].raise_above(@lanes[other].order) }
@@ -76,25 +95,42 @@ pub fn Recorder.order_last(edit self, core: CoreId) {
 pub fn Recorder.close_all(edit self) {
   claim @extends(old self)
   claim every core: CoreId { @logged(core) == (old self).noted(core) }
+  claim @has_same_interrupts(old self)
 
   for core in 0..core_count {
     invariant @extends(old self) and @has_same_instructions(old self)
+    invariant @has_same_interrupts(old self)
 
     if @lanes[core].length > 0 { @close(core) }
   }
 }
 
 pub fn Recorder.finish(take self) -> [Track; core_count] {
+  claim every core, logged in result {
+    logged.orders().size == (old self).noted(core)
+      and logged.all_interrupts() == (old self).interrupts(core)
+  }
+
+  claim every point: Point {
+    if (old self).is_noted(point) {
+      order = result[point.core].orders()[point.index]
+      order >= (old self).order_of(point)
+        and (order == (old self).order_of(point) or not (old self).is_logged(point))
+    }
+  }
+
   @close_all()
   per_core(core => replace(edit @lanes[core].closed, track.Writer()).finish())
 }
 
 fn Recorder.note_read(edit self, core: CoreId, probe: Probe) {
   claim @extends(old self) and @has_same_instructions(old self)
+  claim @has_same_interrupts(old self)
   claim @has_noted(old self, core, probe, false)
 
   for other in 0..core_count {
     invariant @extends(old self) and @has_same_instructions(old self)
+    invariant @has_same_interrupts(old self)
     invariant every done in 0..other {
       done == core or @lanes[done].length == 0 or not @lanes[done].writes.may_have(probe)
     }
@@ -109,10 +145,12 @@ fn Recorder.note_read(edit self, core: CoreId, probe: Probe) {
 // An atomic instruction counts as just a write, which conflicts with all that its read would.
 fn Recorder.note_write(edit self, core: CoreId, probe: Probe) {
   claim @extends(old self) and @has_same_instructions(old self)
+  claim @has_same_interrupts(old self)
   claim @has_noted(old self, core, probe, true)
 
   for other in 0..core_count {
     invariant @extends(old self) and @has_same_instructions(old self)
+    invariant @has_same_interrupts(old self)
     invariant every done in 0..other {
       done == core or @lanes[done].length == 0 or not @lanes[done].may_have_touched(probe)
     }
@@ -127,6 +165,7 @@ fn Recorder.note_write(edit self, core: CoreId, probe: Probe) {
 // Logs a core's open stretch, and starts its next one.
 fn Recorder.close(edit self, core: CoreId) {
   claim @extends(old self) and @has_same_instructions(old self)
+  claim @has_same_interrupts(old self)
   claim @lanes[core].length == 0
   claim every other: CoreId { other == core or identical(@lanes[other], old @lanes[other]) }
 
@@ -203,7 +242,7 @@ pub spec fn Recorder.extends(self, earlier: Recorder) -> Bool {
     }
 }
 
-spec fn Recorder.has_same_instructions(self, earlier: Recorder) -> Bool {
+pub spec fn Recorder.has_same_instructions(self, earlier: Recorder) -> Bool {
   every core: CoreId { @noted(core) == earlier.noted(core) }
 }
 
@@ -220,4 +259,47 @@ pub spec fn Recorder.has_noted(
       @is_logged(past) and @order_of(past) < @lanes[core].order
     }
   }
+}
+
+pub spec fn Recorder.interrupts(self, core: CoreId) -> [Int] { @lanes[core].closed.interrupts() }
+
+pub spec fn Recorder.has_same_interrupts(self, earlier: Recorder) -> Bool {
+  every core: CoreId { @interrupts(core) == earlier.interrupts(core) }
+}
+
+// Whether these steps have been noted, with their interrupts and no others, and each two that
+// conflict have been put in order.
+pub spec fn Recorder.has_seen(self, steps: [Step]) -> Bool {
+  @remembers_all(steps) and @has_ordered(steps) and @has_interrupts_of(steps)
+}
+
+spec fn Recorder.remembers_all(self, steps: [Step]) -> Bool {
+  every step in steps {
+    @is_noted(step.point)
+      and if step.access is some(access) {
+        @remembers(step.point, Probe(access.address, @bank_count), access.stored is not none)
+      }
+  }
+}
+
+spec fn Recorder.has_ordered(self, steps: [Step]) -> Bool {
+  every earlier in 0..steps.size, later in 0..steps.size {
+    if earlier < later and run.conflict(steps[earlier], steps[later]) {
+      @is_logged(steps[earlier].point)
+        and @order_of(steps[earlier].point) < @order_of(steps[later].point)
+    }
+  }
+}
+
+spec fn Recorder.has_interrupts_of(self, steps: [Step]) -> Bool {
+  every core: CoreId { @interrupts(core).all(executed => executed <= @noted(core)) }
+    and every step in steps {
+      step.is_interrupted == @interrupts(step.point.core).has(step.point.index + 1)
+    }
+}
+
+pub proof fn still_seen(earlier: Recorder, later: Recorder, steps: [Step]) {
+  require earlier.has_seen(steps), later.extends(earlier)
+  require later.has_same_instructions(earlier), later.has_same_interrupts(earlier)
+  claim later.has_seen(steps)
 }

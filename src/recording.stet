@@ -1,9 +1,10 @@
 // Runs a program at random speeds and with random interrupts, while a Recorder watches.
 
 import ./filter { BankCount }
-import ./machine { Machine, Program, Step, per_core }
+import ./machine { CoreId, Machine, Program, Status, Step, per_core }
 import ./race_log { RaceLog }
 import ./recorder { Recorder }
+import ./run { Run }
 import ./scheduler { Scheduler, Speeds }
 import ./timer { Period, Timer }
 
@@ -23,40 +24,104 @@ pub data Settings {
 // A run's log, and the machine as the run left it.
 pub data Recording { log: RaceLog, machine: Machine }
 
-// Runs until every core has halted, one has faulted, or the limit is reached.
-pub fn record(program: Program, settings: Settings, watch: fn(Step)) -> Recording {
-  var machine = Machine(program), recorder = Recorder(settings.filter_banks)
-  var scheduler = Scheduler(settings.speeds)
+// A machine, and a recorder that's told of all that it does.
+type Session { machine: Machine, recorder: Recorder, run: ProofOnly<Run> }
+  claim @run.ends_at(@machine) and @recorder.has_seen(@run.steps)
+  claim every core: CoreId { @recorder.noted(core) == @machine.cores[core].executed }
+
+// Runs until every core has halted, one has faulted, or the limit is reached. For proofs, it also
+// returns the full trace.
+pub fn record(
+  program: Program,
+  settings: Settings,
+  watch: fn(Step),
+) -> (Recording, ProofOnly<Run>) {
+  claim result.0.is_of(program, result.1)
+  claim has_reported(result.1.steps)
+
+  var session = Session(program, settings.filter_banks), scheduler = Scheduler(settings.speeds)
   var timer = settings.interrupt_period.map(period => Timer(period, settings.speeds.seed))
   var instructions_left: Int = settings.instruction_limit else Int.max_value()
 
   while instructions_left > 0 {
-    is_running = per_core(core => machine.cores[core].status is :running)
+    invariant session.run.starts_with(program)
+    invariant has_reported(session.run.steps)
+
+    is_running = per_core(core => session.status(core) is :running)
     turn = scheduler.next_turn(is_running) else break
     for _ in 0..min(turn.length, instructions_left) {
-      var step = machine.step(turn.core)
-      recorder.note_instruction(turn.core, step.access)
-      if edit timer is some(ticking) and machine.cores[turn.core].is_interruptible() {
-        step.is_interrupted = ticking.tick()
-      }
+      invariant session.run.starts_with(program)
+      invariant has_reported(session.run.steps)
 
-      if step.is_interrupted {
-        machine.interrupt(turn.core)
-        recorder.note_interrupt(turn.core)
-      }
-
-      watch(step)
+      report(session.step(turn.core, edit timer), watch)
       instructions_left -= 1
-      if machine.cores[turn.core].status is not :running { break }
+      if session.status(turn.core) is not :running { break }
     }
 
     // A replay then reaches the fault with every other core just where it is now.
-    if machine.cores[turn.core].status is :faulted(_) {
-      recorder.order_last(turn.core)
+    if session.status(turn.core) is :faulted(_) {
+      session.order_last(turn.core)
       break
     }
   }
 
-  log = RaceLog(recorder.finish(), program.fingerprint, machine.digest())
-  Recording { log, machine }
+  whole_run = session.run
+  (session.finish(program), whole_run)
+}
+
+// A claim can name this function's calls, though not a closure's.
+inline fn report(step: Step, watch: fn(Step)) { watch(step) }
+
+fn Session.new(program: Program, filter_banks: BankCount) -> Session {
+  claim result.run.starts_with(program) and result.run.steps.is_empty()
+
+  machine = Machine(program)
+  Session { run: proof_only(Run.starting_at(machine)), machine, recorder: Recorder(filter_banks) }
+}
+
+fn Session.status(self, core: CoreId) -> Status { @machine.cores[core].status }
+
+inline fn Session.step(edit self, core: CoreId, edit timer: Timer?) -> Step {
+  claim @run == (old @run).then(result, @machine)
+
+  spec before = @machine
+  var step = @machine.step(core)
+  if edit timer is some(ticking) and @machine.cores[core].is_interruptible() {
+    step.is_interrupted = ticking.tick()
+  }
+
+  if step.is_interrupted { @machine.interrupt(core) }
+  prove before.allows(step) and @machine == before.after(step)
+  proof machine.step_changes_what_it_reports(before, step)
+  @recorder.note(step, proof_only(@run.steps))
+  @run = proof_only(@run.then(step, @machine))
+  step
+}
+
+fn Session.order_last(edit self, core: CoreId) {
+  claim @run == old @run
+
+  @recorder.order_last(core)
+  proof recorder.still_seen(old @recorder, @recorder, @run.steps)
+}
+
+fn Session.finish(take self, program: Program) -> Recording {
+  claim result.machine == old @machine
+  claim result.log.program_fingerprint == program.fingerprint
+  claim result.log.describes((old @run).steps, result.machine)
+
+  Session { machine, recorder, .. } = take self
+  Recording { log: RaceLog(recorder.finish(), program.fingerprint, machine.digest()), machine }
+}
+
+// Whether a run is one of this program, and the log describes it.
+internal spec fn Recording.is_of(self, program: Program, run: Run) -> Bool {
+  run.starts_with(program)
+    and run.ends_at(@machine)
+    and @log.program_fingerprint == program.fingerprint
+    and @log.describes(run.steps, @machine)
+}
+
+spec fn has_reported(steps: [Step]) -> Bool {
+  report.calls.size == steps.size and every report(step) returned _ { steps.has(step) }
 }

@@ -196,6 +196,7 @@ pub fn Track.interrupts(self) -> List<Size> {
 // The rest of this file is for proofs. It says what a track's bytes mean.
 
 pub spec fn Track.all_stretches(self) -> [Stretch] { Reader().stretches_left(self) }
+pub spec fn Track.orders(self) -> [Positive] { orders_in(@all_stretches()) }
 pub spec fn Track.all_interrupts(self) -> [Int] { Reader().interrupts_left(self) }
 
 pub spec fn Reader.stretches_left(self, track: Track) -> [Stretch] {
