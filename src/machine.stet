@@ -253,6 +253,8 @@ spec fn Machine.stepped(self, core: CoreId) -> (Machine, Step) {
 
 // Whether a step is what its core would do next, with an interrupt only if the core could take one.
 internal spec fn Machine.allows(self, step: Step) -> Bool {
+  opaque
+
   core = step.point.core
   if not @can_run(core) { return false }
   (next, plain) = @stepped(core)
@@ -262,6 +264,8 @@ internal spec fn Machine.allows(self, step: Step) -> Bool {
 
 // The machine after a step and its interrupt.
 internal spec fn Machine.after(self, step: Step) -> Machine {
+  opaque
+
   require @allows(step)
 
   var next = @stepped(step.point.core).0
@@ -296,12 +300,16 @@ pub proof fn step_reads_what_it_reports(machine: Machine, other: Machine, step: 
 // Every change is reported too, counting the interrupt.
 pub proof fn step_changes_what_it_reports(machine: Machine, step: Step) {
   require machine.allows(step)
+  claim machine.after(step).differs_by(machine, step)
+}
 
-  spec core = step.point.core
-  spec next = machine.after(step)
-  claim machine.holds_load(step) and next.has_same_program(machine)
-  claim every address, word in machine.memory { next.memory[address] == step.leaves(address, word) }
-  claim every other: CoreId { other == core or next.has_same_core(machine, other) }
-  claim step.point.index == machine.cores[core].executed
-  claim next.cores[core].executed == step.point.index + 1
+// Whether a step's report tells of all that has changed since `before`, outside its own core.
+internal spec fn Machine.differs_by(self, before: Machine, step: Step) -> Bool {
+  core = step.point.core
+  before.holds_load(step)
+    and @has_same_program(before)
+    and every address, word in before.memory { @memory[address] == step.leaves(address, word) }
+    and every other: CoreId { other == core or @has_same_core(before, other) }
+    and before.cores[core].executed == step.point.index
+    and @cores[core].executed == step.point.index + 1
 }

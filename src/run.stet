@@ -1,6 +1,11 @@
 // The full trace that a log stands in for. It's only for proofs, so no program ever builds one.
 
-import ./machine { Machine, Program, Step }
+part proofs/run
+
+import ./machine {
+  CoreId, Machine, Point, Program, Step, core_count, step_changes_what_it_reports,
+  step_reads_what_it_reports,
+}
 
 // Each step in the order that it happened, and the machine before and after it.
 pub spec data Run { steps: List<Step>, machines: List<Machine> }
@@ -35,4 +40,71 @@ pub spec fn conflict(a: Step, b: Step) -> Bool {
     and b.access is some(second)
     and first.address == second.address
     and (first.stored is not none or second.stored is not none)
+}
+
+pub spec fn Run.is_valid(self) -> Bool { @machines.last() is some(end) and @ends_at(end) }
+
+pub spec fn Run.end(self) -> Machine {
+  require @is_valid()
+
+  @machines[@steps.size]
+}
+
+pub spec fn has_run(machine: Machine, point: Point) -> Bool {
+  point.index < machine.cores[point.core].executed
+}
+
+// Whether a machine is what some of the run's steps leave, if they include all those that they
+// conflict with and follow.
+pub spec fn Run.leads_through(self, machine: Machine) -> Bool {
+  opaque
+
+  @is_valid()
+    and machine.has_same_program(@end())
+    and @has_cores_of(machine)
+    and @has_memory_of(machine)
+    and @keeps_conflicts_in_order(machine)
+}
+
+// Each core is as it was in the run, whenever it had got as far.
+spec fn Run.has_cores_of(self, machine: Machine) -> Bool {
+  every core in 0..core_count, time in 0..@machines.size {
+    if @machines[time].cores[core].executed == machine.cores[core].executed {
+      @machines[time].has_same_core(machine, core)
+    }
+  }
+}
+
+// Each word is as it was in the run, whenever it had been given the same stores.
+spec fn Run.has_memory_of(self, machine: Machine) -> Bool {
+  every address in 0..machine.memory.size, time in 0..@machines.size {
+    if @has_same_stores(machine, address, time) {
+      @machines[time].memory.get(address) == machine.memory[address]
+    }
+  }
+}
+
+spec fn Run.has_same_stores(self, machine: Machine, address: Int, time: Int) -> Bool {
+  every at, step in @steps {
+    if stores_to(step, address) { has_run(machine, step.point) == (at < time) }
+  }
+}
+
+spec fn stores_to(step: Step, address: Int) -> Bool {
+  step.access is some(access) and access.address == address and access.stored is not none
+}
+
+spec fn Run.keeps_conflicts_in_order(self, machine: Machine) -> Bool {
+  every later, step in @steps {
+    if has_run(machine, step.point) { @is_ready(machine, later) }
+  }
+}
+
+// Whether a machine has run every earlier step that conflicts with the one at this time.
+pub spec fn Run.is_ready(self, machine: Machine, time: Int) -> Bool {
+  require 0 <= time < @steps.size
+
+  every earlier in 0..time {
+    if conflict(@steps[earlier], @steps[time]) { has_run(machine, @steps[earlier].point) }
+  }
 }
