@@ -164,7 +164,7 @@ internal spec fn RaceLog.interrupts_after(self, point: Point) -> Bool {
 // Whether the log has the run's instructions and interrupts, and gives the earlier of each two
 // conflicting steps the lower order.
 internal spec fn RaceLog.describes(self, steps: [Step], end: Machine) -> Bool {
-  every core: CoreId { @orders(core).size == end.cores[core].executed }
+  @is_used_up(end)
     and every step in steps { step.is_interrupted == @interrupts_after(step.point) }
     and every earlier in 0..steps.size, later in 0..steps.size {
       if earlier < later and conflict(steps[earlier], steps[later]) {
@@ -176,6 +176,22 @@ internal spec fn RaceLog.describes(self, steps: [Step], end: Machine) -> Bool {
 
 internal spec fn RaceLog.order_of(self, point: Point) -> Int {
   @orders(point.core).get(point.index) else 0
+}
+
+// Whether the log has this instruction and its interrupt, and no core has one of a lower order
+// coming next.
+internal spec fn RaceLog.permits(self, machine: Machine, step: Step) -> Bool {
+  step.is_interrupted == @interrupts_after(step.point) and @lets_run(machine, step.point)
+}
+
+internal spec fn RaceLog.lets_run(self, machine: Machine, point: Point) -> Bool {
+  point.index < @orders(point.core).size and every id, core in machine.cores {
+    if core.executed < @orders(id).size { @order_of(point) <= @orders(id)[core.executed] }
+  }
+}
+
+internal spec fn RaceLog.is_used_up(self, machine: Machine) -> Bool {
+  every id, core in machine.cores { core.executed == @orders(id).size }
 }
 
 // A saved log reads back as the same log.

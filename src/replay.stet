@@ -1,10 +1,14 @@
 // Runs a program again from its log. The cores run at new speeds, except that each stretch waits
 // for those with a lower order.
 
-import ./machine { CoreId, Machine, Outcome, Point, Program, Step, core_count, per_core }
+import ./machine {
+  CoreId, Machine, Outcome, Point, Program, Step, core_count, per_core,
+  step_changes_what_it_reports,
+}
 import ./race_log { RaceLog }
+import ./run { leads_to }
 import ./scheduler { Scheduler, Speeds, Turn }
-import ./track { Track }
+import ./track { Track, orders_in }
 
 pub type WrongProgram {}
 
@@ -54,9 +58,14 @@ pub type Replay {
   // What's left of the current turn, which never runs past the end of a stretch.
   turn: Turn = Turn { core: 0, length: 0 },
 }
+  claim every pub method {
+    if (old self).keeps_to_log() { @keeps_to_log() and @log == old @log }
+  }
 
 pub fn Replay.new(program: Program, take log: RaceLog, speeds: Speeds = Speeds {}) -> Replay
     fails WrongProgram | Diverged {
+  claim if succeeds { result.keeps_to_log() }
+
   if log.program_fingerprint != program.fingerprint { fail WrongProgram {} }
   lanes = per_core(core => Lane(log.tracks[core]))
   var replay = Replay { machine: Machine(program), log, scheduler: Scheduler(speeds), lanes }
@@ -72,6 +81,18 @@ pub fn Replay.next_point(self) -> Point? {
 
 // Runs one instruction, or returns none at the end of the log.
 pub inline fn Replay.step(edit self) -> Step? fails Diverged {
+  claim if (old self).keeps_to_log() { @keeps_to_log() and @log == old @log }
+
+  // Whatever the log says, a replay only takes steps that it permits.
+  claim if (old self).keeps_to_log() and succeeds and result is some(step) {
+    @log.permits(old @machine, step) and leads_to(old @machine, step, @machine)
+  }
+
+  // It only ends once it has run the whole log, and has the machine that the log ends with.
+  claim if (old self).keeps_to_log() and succeeds and result is none {
+    @log.is_used_up(@machine) and @log.ends_with(@machine)
+  }
+
   match @state {
     :running => {}
     :ended => return none
@@ -81,12 +102,16 @@ pub inline fn Replay.step(edit self) -> Step? fails Diverged {
   core = @turn.core
   if @machine.cores[core].status is not :running { fail @diverge() }
   var step = @machine.step(core)
-  step.is_interrupted = @lanes[core].next_interrupt == @machine.cores[core].executed
-  if step.is_interrupted { @interrupt(core) }
+  step.is_interrupted = @lanes[core].advance(@log.tracks[core], step.point.index)
+  if step.is_interrupted {
+    if not @machine.cores[core].is_interruptible() { fail @diverge() }
+    @machine.interrupt(core)
+  }
 
-  edit lane = @lanes[core]
-  lane.stretch_left -= 1
-  if lane.stretch_left == 0 { lane.start_stretch(@log.tracks[core]) }
+  prove (old @machine).allows(step) and @machine == (old @machine).after(step)
+  proof step_changes_what_it_reports(old @machine, step)
+  prove if (old self).keeps_to_log() { @has_lanes_in_place() }
+  prove if (old self).keeps_to_log() { @log.permits(old @machine, step) }
   @turn.length -= 1
   if @turn.length == 0 { @start_turn() }
   step
@@ -119,15 +144,16 @@ pub fn Replay.finish(edit self) -> Outcome fails Diverged {
   @machine.outcome()
 }
 
-fn Replay.interrupt(edit self, core: CoreId) {
-  if not @machine.cores[core].is_interruptible() { fail @diverge() }
-  @machine.interrupt(core)
-  edit lane = @lanes[core]
-  lane.next_interrupt = lane.reader.next_interrupt(@log.tracks[core])
-}
-
 // Picks the core that runs next. If none is left, it checks that this was the recorded run.
 fn Replay.start_turn(edit self) {
+  claim @machine == old @machine and @log == old @log
+  claim if (old self).has_lanes_in_place() and old @state is :running { @keeps_to_log() }
+  claim if (old self).has_lanes_in_place() and fails {
+    @log.is_used_up(@machine) and not @log.ends_with(@machine)
+  }
+
+  claim if old @state is :running { fails == (@state is :diverged) }
+
   if @scheduler.next_turn(ready_cores(@lanes)) is some(turn) {
     @turn = Turn { ..turn, length: min(turn.length, @lanes[turn.core].stretch_left) }
   } else if @log.ends_with(@machine) {
@@ -164,14 +190,89 @@ spec fn Lane.waits_for(self, other: Lane) -> Bool {
 }
 
 fn Lane.new(logged: Track) -> Lane {
+  claim result.is_at(logged, 0)
+
   var lane = Lane {}
   lane.start_stretch(logged)
   lane.next_interrupt = lane.reader.next_interrupt(logged)
   lane
 }
 
+// Moves past one instruction, and returns whether an interrupt follows it.
+inline fn Lane.advance(edit self, logged: Track, index: Size) -> Bool {
+  claim if (old self).is_at(logged, index) {
+    @is_at(logged, index + 1) and result == logged.all_interrupts().has(index + 1)
+  }
+
+  claim if old @stretch_left > 1 {
+    @order == old @order and @stretch_left == old @stretch_left - 1
+  }
+
+  is_interrupted = @next_interrupt == index + 1
+  if is_interrupted { @next_interrupt = @reader.next_interrupt(logged) }
+  @stretch_left -= 1
+  if @stretch_left == 0 { @start_stretch(logged) }
+  is_interrupted
+}
+
 fn Lane.start_stretch(edit self, logged: Track) {
+  proved require @stretch_left == 0
+  claim @has_orders(logged, orders_in((old @reader).stretches_left(logged)))
+  claim @next_interrupt == old @next_interrupt
+  claim @reader.interrupts_left(logged) == (old @reader).interrupts_left(logged)
+
   stretch = @reader.next_stretch(logged) else return
   @order = stretch.order
   @stretch_left = stretch.length
+}
+
+// The rest of this file is for proofs.
+
+// Whether the lanes and the turn are what the log asks for, given how far each core has run.
+spec fn Replay.keeps_to_log(self) -> Bool {
+  match @state {
+    :running => @has_lanes_in_place() and @is_turn_ready()
+    :ended => @log.is_used_up(@machine) and @log.ends_with(@machine)
+    :diverged => true
+  }
+}
+
+spec fn Replay.has_lanes_in_place(self) -> Bool {
+  every core, lane in @lanes { lane.is_at(@log.tracks[core], @machine.cores[core].executed) }
+}
+
+spec fn Replay.is_turn_ready(self) -> Bool {
+  lane = @lanes[@turn.core]
+  1 <= @turn.length <= lane.stretch_left and not any other in @lanes { lane.waits_for(other) }
+}
+
+// Whether what's left in a lane is what its track has after this many instructions.
+spec fn Lane.is_at(self, logged: Track, executed: Int) -> Bool {
+  opaque
+
+  claim if result {
+    0 <= executed <= logged.orders().size
+      and (@stretch_left == 0) == (executed == logged.orders().size)
+      and (@stretch_left == 0 or @order == logged.orders()[executed])
+  }
+
+  0 <= executed <= logged.orders().size
+    and @has_orders(logged, logged.orders()[executed..])
+    and @has_interrupts(logged, executed)
+}
+
+spec fn Lane.has_orders(self, logged: Track, orders: [Int]) -> Bool {
+  @stretch_left <= orders.size
+    and (@stretch_left == 0) == (orders.size == 0)
+    and every index in 0..@stretch_left { orders[index] == @order }
+    and orders[@stretch_left..] == orders_in(@reader.stretches_left(logged))
+}
+
+spec fn Lane.has_interrupts(self, logged: Track, executed: Int) -> Bool {
+  later = @reader.interrupts_left(logged)
+  next = @next_interrupt else return every at in logged.all_interrupts() { at <= executed }
+  next > executed
+    and logged.all_interrupts().has(next)
+    and every at in later { at > next and logged.all_interrupts().has(at) }
+    and every at in logged.all_interrupts() { at <= executed or at == next or later.has(at) }
 }

@@ -162,6 +162,9 @@ pub fn Reader.next_interrupt(edit self, track: Track) -> Size? {
   claim result == before.first()
   claim @interrupts_left(track) == before[min(1, before.size)..]
   claim @stretches_left(track) == (old self).stretches_left(track)
+  claim if result is some(executed) {
+    executed >= 1 and every later in @interrupts_left(track) { later > executed }
+  }
 
   @last_interrupt += try gamma.read(track.packed_interrupts, edit @interrupt_position)
   @last_interrupt
@@ -221,6 +224,7 @@ spec fn checked_stretch(length: Int, order: Int) -> Stretch? {
 
 spec fn interrupts_in(numbers: [Positive], last_interrupt: Int) -> [Int] {
   decreases numbers.size
+  claim every executed in result { executed > last_interrupt }
 
   gap = numbers.first() else return []
   [last_interrupt + gap] + interrupts_in(numbers[1..], last_interrupt + gap)
