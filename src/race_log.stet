@@ -13,8 +13,8 @@
 import crc
 import cursor { Cursor }
 import leb128
-import ./machine { CoreId, Machine, Point, Step, core_count, per_core }
-import ./run { conflict }
+import ./machine { CoreId, Machine, Point, Program, Step, core_count, per_core }
+import ./run { Run, conflict }
 import ./track { Stretch, Track }
 
 const signature: [u8] = ['R', 'A', 'C', 'E']
@@ -159,6 +159,14 @@ internal spec fn RaceLog.orders(self, core: CoreId) -> [Int] { @tracks[core].ord
 
 internal spec fn RaceLog.interrupts_after(self, point: Point) -> Bool {
   @tracks[point.core].all_interrupts().has(point.index + 1)
+}
+
+// Whether a run is one of this program, and is the one that the log describes.
+internal spec fn RaceLog.is_of(self, program: Program, run: Run) -> Bool {
+  run.starts_with(program)
+    and run.is_valid()
+    and @program_fingerprint == program.fingerprint
+    and @describes(run.steps, run.end())
 }
 
 // Whether the log has the run's instructions and interrupts, and gives the earlier of each two

@@ -36,7 +36,7 @@ pub fn record(
   settings: Settings,
   watch: fn(Step),
 ) -> (Recording, ProofOnly<Run>) {
-  claim result.0.is_of(program, result.1)
+  claim result.0.log.is_of(program, result.1) and result.1.ends_at(result.0.machine)
   claim has_reported(result.1.steps)
 
   var session = Session(program, settings.filter_banks), scheduler = Scheduler(settings.speeds)
@@ -112,14 +112,6 @@ fn Session.finish(take self, program: Program) -> Recording {
 
   Session { machine, recorder, .. } = take self
   Recording { log: RaceLog(recorder.finish(), program.fingerprint, machine.digest()), machine }
-}
-
-// Whether a run is one of this program, and the log describes it.
-internal spec fn Recording.is_of(self, program: Program, run: Run) -> Bool {
-  run.starts_with(program)
-    and run.ends_at(@machine)
-    and @log.program_fingerprint == program.fingerprint
-    and @log.describes(run.steps, @machine)
 }
 
 spec fn has_reported(steps: [Step]) -> Bool {

@@ -1,12 +1,17 @@
 // Runs a program again from its log. The cores run at new speeds, except that each stretch waits
 // for those with a lower order.
 
+part proofs/replay
+
 import ./machine {
   CoreId, Machine, Outcome, Point, Program, Step, core_count, per_core,
   step_changes_what_it_reports,
 }
 import ./race_log { RaceLog }
-import ./run { leads_to }
+import ./run {
+  Run, conflict, end_has_run, ends_the_same, has_run, has_step_for, leads_through_start, leads_to,
+  takes_the_same_step,
+}
 import ./scheduler { Scheduler, Speeds, Turn }
 import ./track { Track, orders_in }
 
@@ -61,10 +66,22 @@ pub type Replay {
   claim every pub method {
     if (old self).keeps_to_log() { @keeps_to_log() and @log == old @log }
   }
+  claim every pub method { @still_follows(old self) }
 
 pub fn Replay.new(program: Program, take log: RaceLog, speeds: Speeds = Speeds {}) -> Replay
     fails WrongProgram | Diverged {
   claim if succeeds { result.keeps_to_log() }
+  claim every run: Run {
+    if log.is_of(program, run) { succeeds and result.follows(run) }
+  }
+
+  prove every run: Run {
+    if log.is_of(program, run) {
+      is_following(log, Machine(program), run) and may_end(log, Machine(program), run)
+    }
+  } by {
+    follows_at_start(log, program, run)
+  }
 
   if log.program_fingerprint != program.fingerprint { fail WrongProgram {} }
   lanes = per_core(core => Lane(log.tracks[core]))
@@ -91,6 +108,21 @@ pub inline fn Replay.step(edit self) -> Step? fails Diverged {
   // It only ends once it has run the whole log, and has the machine that the log ends with.
   claim if (old self).keeps_to_log() and succeeds and result is none {
     @log.is_used_up(@machine) and @log.ends_with(@machine)
+  }
+
+  // If the log describes a run, each step is one of that run's, and the end is that run's too.
+  claim every run: Run {
+    if (old self).follows(run) {
+      succeeds
+        and @follows(run)
+        and if result is some(step) { run.steps.has(step) } else { @machine == run.end() }
+    }
+  }
+
+  prove every run: Run {
+    if @follows(run) { @is_next_in(run) }
+  } by {
+    next_is_recorded(self, run)
   }
 
   match @state {
@@ -121,10 +153,17 @@ pub inline fn Replay.step(edit self) -> Step? fails Diverged {
 // the value that it's about to load.
 pub fn Replay.run_to(edit self, point: Point) fails BadPoint | Diverged {
   claim if succeeds { @next_point() == point }
+  claim if (old self).follows_a_run() {
+    fails == (point.index >= @log.instruction_count(point.core) or has_run(old @machine, point))
+  }
+
+  claim if fails BadPoint(_) { identical(self, old self) }
 
   if point.index >= @log.instruction_count(point.core) { fail BadPoint.not_in_log }
   if point.index < @machine.cores[point.core].executed { fail BadPoint.already_passed }
   while @next_point() != point {
+    invariant @still_follows(old self)
+
     _ = @step() else panic("a replay only ends once it has run all of its log")
   }
 }
@@ -132,7 +171,15 @@ pub fn Replay.run_to(edit self, point: Point) fails BadPoint | Diverged {
 // Stops just after the next step that passes a test, and returns it. If none does, this runs to the
 // end of the log.
 pub fn Replay.run_until(edit self, matches: fn(Step) -> Bool) -> Step? fails Diverged {
+  claim every run: Run {
+    if (old self).follows(run) {
+      succeeds and if result is some(step) { run.steps.has(step) } else { @machine == run.end() }
+    }
+  }
+
   loop {
+    invariant @still_follows(old self)
+
     step = try @step()
     if matches(step) { return step }
   }
@@ -140,7 +187,16 @@ pub fn Replay.run_until(edit self, matches: fn(Step) -> Bool) -> Step? fails Div
 
 // Runs to the end of the log.
 pub fn Replay.finish(edit self) -> Outcome fails Diverged {
-  while @step() is not none {}
+  claim every run: Run {
+    if (old self).follows(run) {
+      succeeds and @machine == run.end() and result == run.end().outcome()
+    }
+  }
+
+  while @step() is not none {
+    invariant @still_follows(old self)
+  }
+
   @machine.outcome()
 }
 
@@ -227,6 +283,32 @@ fn Lane.start_stretch(edit self, logged: Track) {
 }
 
 // The rest of this file is for proofs.
+
+// Whether the log describes a run, and the replay has so far made the same one.
+internal spec fn Replay.follows(self, run: Run) -> Bool {
+  @keeps_to_log() and @state is not :diverged and is_following(@log, @machine, run)
+}
+
+spec fn is_following(log: RaceLog, machine: Machine, run: Run) -> Bool {
+  opaque
+
+  claim if result { run.is_valid() }
+
+  run.is_valid()
+    and every core in run.machines[0].cores { core.executed == 0 }
+    and log.describes(run.steps, run.end())
+    and run.leads_through(machine)
+}
+
+spec fn Replay.follows_a_run(self) -> Bool {
+  any run: Run { @follows(run) }
+}
+
+spec fn Replay.still_follows(self, earlier: Replay) -> Bool {
+  every run: Run {
+    if earlier.follows(run) { @follows(run) }
+  }
+}
 
 // Whether the lanes and the turn are what the log asks for, given how far each core has run.
 spec fn Replay.keeps_to_log(self) -> Bool {

@@ -278,3 +278,27 @@ proof fn one_more_interrupt(numbers: [Positive], start: Int, gap: Positive) {
 
   if numbers.first() is some(first) { one_more_interrupt(numbers[1..], start + first, gap) }
 }
+
+pub spec fn never_falls(orders: [Int]) -> Bool {
+  every earlier in 0..orders.size, later in 0..orders.size {
+    earlier > later or orders[earlier] <= orders[later]
+  }
+}
+
+pub proof fn orders_rise(logged: Track) {
+  claim never_falls(logged.orders())
+
+  orders_rise_from(numbers_from(logged.packed_stretches, 0), 0)
+}
+
+proof fn orders_rise_from(numbers: [Positive], last_order: Size) {
+  spec orders = orders_in(stretches_in(numbers, last_order))
+
+  decreases numbers.size
+
+  claim never_falls(orders) and every order in orders { order > last_order }
+
+  if stretches_in(numbers, last_order).first() is some(first) {
+    orders_rise_from(numbers[2..], first.order)
+  }
+}

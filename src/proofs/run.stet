@@ -85,10 +85,7 @@ pub proof fn ends_the_same(run: Run, machine: Machine) {
 
   claim machine == run.end()
 
-  prove every time, step in run.steps { has_run(machine, step.point) } by {
-    step_at(run, time)
-    core_moves_on(run, step.point.core, time + 1, run.steps.size)
-  }
+  prove every time, step in run.steps { has_run(machine, step.point) } by { end_has_run(run, time) }
 
   prove every address in 0..machine.memory.size {
     run.has_same_stores(machine, address, run.steps.size)
@@ -96,6 +93,14 @@ pub proof fn ends_the_same(run: Run, machine: Machine) {
 
   prove every core: CoreId { machine.has_same_core(run.end(), core) }
   prove machine.memory == run.end().memory
+}
+
+pub proof fn end_has_run(run: Run, time: Int) {
+  require run.is_valid(), 0 <= time < run.steps.size
+  claim has_run(run.end(), run.steps[time].point)
+
+  step_at(run, time)
+  core_moves_on(run, run.steps[time].point.core, time + 1, run.steps.size)
 }
 
 // Each instruction that a core ran is one of the steps.
@@ -127,7 +132,7 @@ proof fn has_the_same_stores(run: Run, machine: Machine, time: Int, address: Int
   }
 }
 
-pub proof fn points_are_in_order(run: Run, a: Int, b: Int) {
+proof fn points_are_in_order(run: Run, a: Int, b: Int) {
   require run.is_valid(), 0 <= a < run.steps.size, 0 <= b < run.steps.size
   claim if run.steps[a].point.core == run.steps[b].point.core {
     (a < b) == (run.steps[a].point.index < run.steps[b].point.index)
@@ -141,7 +146,7 @@ pub proof fn points_are_in_order(run: Run, a: Int, b: Int) {
   }
 }
 
-pub proof fn core_moves_on(run: Run, core: CoreId, from: Int, to: Int) {
+proof fn core_moves_on(run: Run, core: CoreId, from: Int, to: Int) {
   require run.is_valid(), 0 <= from <= to < run.machines.size
   decreases to
   claim run.machines[from].cores[core].executed < run.machines[to].cores[core].executed

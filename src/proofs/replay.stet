@@ -1,0 +1,63 @@
+// A replay that keeps to a log keeps the conflicts of the log's run in order, and so makes that
+// run.
+
+part of replay
+
+// Whether a replay can end here without diverging, if it has used up its log.
+spec fn may_end(log: RaceLog, machine: Machine, run: Run) -> Bool {
+  run.is_valid() and if log.is_used_up(machine) { machine == run.end() and log.ends_with(machine) }
+}
+
+// Whether the replay's next instruction is a step of the run, after which it still follows the run.
+spec fn Replay.is_next_in(self, run: Run) -> Bool {
+  point = @next_point() else return may_end(@log, @machine, run)
+  step = run.steps.first_where(each => each.point == point) else return false
+  @machine.allows(step)
+    and step.is_interrupted == @log.interrupts_after(point)
+    and is_following(@log, @machine.after(step), run)
+    and may_end(@log, @machine.after(step), run)
+}
+
+proof fn follows_at_start(log: RaceLog, program: Program, run: Run) {
+  require log.is_of(program, run)
+  claim is_following(log, Machine(program), run) and may_end(log, Machine(program), run)
+
+  leads_through_start(run)
+  ends_as_recorded(log, Machine(program), run)
+}
+
+proof fn next_is_recorded(replay: Replay, run: Run) {
+  require replay.follows(run)
+  claim replay.is_next_in(run)
+
+  ends_as_recorded(replay.log, replay.machine, run)
+  point = replay.next_point() else return
+  prove replay.log.lets_run(replay.machine, point)
+  has_step_for(run, point, run.steps.size)
+  time = run.steps.find_where(step => step.point == point) else return
+  conflicts_have_run(replay.log, replay.machine, run, time)
+  takes_the_same_step(run, replay.machine, time)
+  ends_as_recorded(replay.log, replay.machine.after(run.steps[time]), run)
+}
+
+// An earlier step that conflicts has a lower order. If it hadn't run, its core's next instruction
+// would have a lower order too, and the log wouldn't let this one run.
+proof fn conflicts_have_run(log: RaceLog, machine: Machine, run: Run, time: Int) {
+  require is_following(log, machine, run), 0 <= time < run.steps.size
+  require log.lets_run(machine, run.steps[time].point)
+  claim run.is_ready(machine, time)
+
+  prove every earlier in 0..time {
+    if conflict(run.steps[earlier], run.steps[time]) { has_run(machine, run.steps[earlier].point) }
+  } by {
+    end_has_run(run, earlier)
+    track.orders_rise(log.tracks[run.steps[earlier].point.core])
+  }
+}
+
+proof fn ends_as_recorded(log: RaceLog, machine: Machine, run: Run) {
+  require is_following(log, machine, run)
+  claim may_end(log, machine, run)
+
+  if log.is_used_up(machine) { ends_the_same(run, machine) }
+}
