@@ -70,7 +70,10 @@ pub type Replay {
 
 pub fn Replay.new(program: Program, take log: RaceLog, speeds: Speeds = Speeds {}) -> Replay
     fails WrongProgram | Diverged {
-  claim if succeeds { result.keeps_to_log() }
+  claim if succeeds {
+    result.keeps_to_log() and result.machine.is_start_of(program) and result.log == log
+  }
+
   claim every run: Run {
     if log.is_of(program, run) { succeeds and result.follows(run) }
   }
@@ -100,9 +103,17 @@ pub fn Replay.next_point(self) -> Point? {
 pub inline fn Replay.step(edit self) -> Step? fails Diverged {
   claim if (old self).keeps_to_log() { @keeps_to_log() and @log == old @log }
 
+  claim if succeeds { result?.point == (old self).next_point() }
+
+  // Once it has diverged, every step fails.
+  claim fails == (@state is :diverged)
+  claim if old @state is :diverged { fails }
+
   // Whatever the log says, a replay only takes steps that it permits.
   claim if (old self).keeps_to_log() and succeeds and result is some(step) {
-    @log.permits(old @machine, step) and leads_to(old @machine, step, @machine)
+    @log.permits(old @machine, step)
+      and leads_to(old @machine, step, @machine)
+      and @machine.differs_by(old @machine, step)
   }
 
   // It only ends once it has run the whole log, and has the machine that the log ends with.
@@ -162,9 +173,17 @@ pub fn Replay.run_to(edit self, point: Point) fails BadPoint | Diverged {
   if point.index >= @log.instruction_count(point.core) { fail BadPoint.not_in_log }
   if point.index < @machine.cores[point.core].executed { fail BadPoint.already_passed }
   while @next_point() != point {
+    invariant if (old self).keeps_to_log() {
+      @keeps_to_log() and @log == old @log and not has_run(@machine, point)
+    }
+
     invariant @still_follows(old self)
 
-    _ = @step() else panic("a replay only ends once it has run all of its log")
+    step = @step()
+
+    // So the panic below can't happen.
+    prove if (old self).keeps_to_log() { step is not none }
+    if step is none { panic("a replay only ends once it has run all of its log") }
   }
 }
 

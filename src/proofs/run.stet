@@ -132,7 +132,7 @@ proof fn has_the_same_stores(run: Run, machine: Machine, time: Int, address: Int
   }
 }
 
-proof fn points_are_in_order(run: Run, a: Int, b: Int) {
+pub proof fn points_are_in_order(run: Run, a: Int, b: Int) {
   require run.is_valid(), 0 <= a < run.steps.size, 0 <= b < run.steps.size
   claim if run.steps[a].point.core == run.steps[b].point.core {
     (a < b) == (run.steps[a].point.index < run.steps[b].point.index)
