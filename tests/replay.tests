@@ -1,7 +1,8 @@
 import racereplay {
-  BankCount, Period, Point, Program, RaceLog, Recording, Replay, Settings, Speeds, Step,
+  BankCount, Diverged, Period, Point, Program, RaceLog, Recording, Replay, Settings, Speeds, Step,
   WrongProgram, assemble, core_count, record, record_watching,
 }
+import crc
 import ./programs { program, racy_counter, random_program }
 
 // The plain way to record a run, which the log is compared with: keep every step.
@@ -24,7 +25,9 @@ fn by_core(steps: [Step]) -> List<List<Step>> {
 fn expect_exact_replay(code: Program, settings: Settings, speeds: Speeds) {
   (recording, recorded) = full_trace(code, settings)
   var replay = Replay(code, RaceLog.from_bytes(recording.log.to_bytes()), speeds)
-  expect by_core(remaining_steps(edit replay)) == by_core(recorded)
+  replayed = remaining_steps(edit replay)
+  expect by_core(replayed) == by_core(recorded)
+  if recording.machine.outcome() is :faulted(point, _) { expect replayed.last()?.point == point }
   expect replay.machine == recording.machine
   expect replay.finish() == recording.machine.outcome()
 }
@@ -139,6 +142,38 @@ test "a log is refused if any byte of code differs, even one that never runs" {
     changed[offset] ^= 1
     expect Replay(Program(changed, [0]), log) fails WrongProgram {}
   }
+}
+
+type Fate = unreadable | wrong_program | diverged | replayed(List<List<Step>>)
+
+fn fate_of(code: Program, saved: [u8]) -> Fate {
+  log = RaceLog.from_bytes(saved) catch _ { return :unreadable }
+  var replay = Replay(code, log) catch WrongProgram(_) { return :wrong_program }
+  :replayed(by_core(remaining_steps(edit replay) catch Diverged(_) { return :diverged }))
+}
+
+test "damage that gets past the checksum is refused, or else makes no difference" {
+  code = random_program(each(1..=4))
+  (recording, recorded) =
+    full_trace(code, Settings { interrupt_period: 10, instruction_limit: 200 })
+  saved = recording.log.to_bytes()
+  var diverged_count = 0
+  for offset in 0..saved.size - 4 {
+    for bit in 0..8 {
+      var damaged = copy saved[..saved.size - 4]
+      damaged[offset] ^= u8(1) << bit
+      damaged.put_le32(crc.crc32(0, damaged))
+      match fate_of(code, damaged) {
+        :unreadable => {}
+        :wrong_program => expect offset is 5..13
+        :diverged => diverged_count += 1
+        :replayed(steps) => expect steps == by_core(recorded)
+      }
+    }
+  }
+
+  // The digest has 64 of the bits, so the rest of these were in the tracks.
+  expect diverged_count > 64
 }
 
 test "a replay can stop before every instruction, and go on as if it hadn't" {
