@@ -7,6 +7,7 @@ test "a filter has what was added, until it's cleared" (addresses: List<u32>, ba
 
   filter.clear()
   expect not probes.any(probe => filter.may_have(probe))
+  expect filter.used_banks.is_empty()
 }
 
 test "1,024 bits hold 50 addresses with under 1% false alarms, whatever their stride" {

@@ -94,6 +94,10 @@ test "a handler can't be interrupted, and resumes where the core left off" {
   expect not machine.cores[0].is_interruptible()
 }
 
+test "a core that has stopped can't be interrupted" {
+  expect not run("enable 0 / {each("halt", "trap 1")}").cores[2].is_interruptible()
+}
+
 fn digest_after(schedule: [CoreId]) -> u64 {
   var machine = boot("load r0, 0 / store r0, 0")
   for core in schedule { _ = machine.step(core) }

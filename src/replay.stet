@@ -70,6 +70,7 @@ pub type Replay {
 
 pub fn Replay.new(program: Program, take log: RaceLog, speeds: Speeds = Speeds {}) -> Replay
     fails WrongProgram | Diverged {
+  claim (fails WrongProgram(_)) == (log.program_fingerprint != program.fingerprint)
   claim if succeeds {
     result.keeps_to_log() and result.machine.is_start_of(program) and result.log == log
   }

@@ -54,6 +54,19 @@ test "the rates decide each core's share of a recording" {
   expect machine.cores.map(core => (core.executed + 5000) / 10_000) == [1, 2, 3, 4]
 }
 
+test "the longest burst decides how often a recording changes cores" {
+  // The next core is another one three times in four.
+  (longest_burst, mean_run): (u16, Int) = each((2, 2), (8, 6), (29, 20))
+  settings = Settings { speeds: Speeds { longest_burst }, instruction_limit: 100_000 }
+  var changes = 0, last_core = 0
+  _ = record_watching(program("spin: jump spin"), settings, step => {
+    changes += Int(step.point.core != last_core)
+    last_core = step.point.core
+  })
+
+  expect (100_000 + changes / 2) / changes == mean_run
+}
+
 fn interrupts_with(settings: Settings) -> List<Size> {
   // Only core 0 enables them, and its handler is the loop itself.
   code = program("core r1\n jump_ne r1, r0, done\n again: enable again\n jump again\n done: halt")

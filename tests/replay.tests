@@ -102,6 +102,18 @@ test "the new speeds do decide the order of stretches that don't conflict" {
   expect remaining_steps(edit replay)[..2].all(step => step.point.core == fastest)
 }
 
+test "a replay interleaves unrelated work just as a recording at its speeds would" (
+  speeds: Speeds,
+) {
+  code = program("again: add r1, r1, 1\n jump again")
+
+  // No core gets to the end of this log in 100 steps.
+  log = record(code, Settings { instruction_limit: 1000 }).log
+  var replay = Replay(code, log, speeds)
+  (_, recorded) = full_trace(code, Settings { speeds, instruction_limit: 100 })
+  expect remaining_steps(edit replay)[..100] == recorded
+}
+
 test "a log is refused for other code or other memory" {
   log = record(program("move r1, 1\n halt")).log
   expect Replay(program("move r1, 2\n halt"), log) fails WrongProgram {}
@@ -230,6 +242,15 @@ test "a watchpoint stops after each store in turn" {
   var replay = Replay(racy_counter(), recording.log, Speeds { seed: 1 })
   for store in recorded.filter(is_store) { expect replay.run_until(is_store) == store }
   expect replay.run_until(is_store) is none and replay.next_point() is none
+}
+
+test "a watchpoint stops at each interrupt" {
+  code = program("enable handler\n spin: jump spin\n handler: resume")
+  (recording, recorded) = full_trace(code, Settings { interrupt_period: 5, instruction_limit: 200 })
+  var replay = Replay(code, recording.log, Speeds { seed: 1 }), found = List<Step>()
+  while replay.run_until(step => step.is_interrupted) is some(step) { found.push(step) }
+  expect found.size >= 20
+    and by_core(found) == by_core(recorded.filter(step => step.is_interrupted))
 }
 
 fn is_store(step: Step) -> Bool { step.access?.stored is not none }
