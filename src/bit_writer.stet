@@ -19,22 +19,15 @@ pub inline fn BitWriter.put(edit self, number: u64, count: Int) {
   proved require number >> count == 0
   claim @written() == (old self).written() + bits_of(number, count)
 
-  spec before = self
   var word = with_bits(@word, @pending, number, count), pending = @pending + count
-  spec joined = word
   if pending >= 32 {
     put_top_half(edit @full, word)
     word = word <<% 32
     pending -= 32
-    prove every place in 0..64 { has_bit(word, place) == has_bit(joined, place - 32) }
   }
 
   @word = word
   @pending = pending
-  prove every at in 0..before.size() { @bit(at) == before.bit(at) }
-  prove every at in 0..count {
-    @bit(before.size() + at) == Int(has_bit(number, count - 1 - at))
-  }
 }
 
 // Fills the rest of the last byte with zeros.

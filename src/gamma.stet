@@ -93,12 +93,7 @@ proof fn padding_is_zero(bytes: [u8], position: Size) {
   require spells(bytes, position, [])
   claim bits.peek_at(bytes, position) == 0
 
-  past_the_end_is_zero(bytes, position)
   same_bits_are_equal(bits.peek_at(bytes, position), 0)
-}
-
-proof fn past_the_end_is_zero(bytes: [u8], position: Size) {
-  claim every place in 0..position % 8 { not has_bit(bits.peek_at(bytes, position), place) }
 }
 
 proof fn same_bits_are_equal(a: u64, b: u64) {
@@ -130,10 +125,6 @@ proof fn reads_one_back(bytes: [u8], position: Size, number: Positive) {
   highest_bit_gives_zeros(head, 64 - width)
   prove every place in 0..width {
     has_bit(body, 64 - width + place) == has_bit(u64(number), place)
-  }
-
-  prove every place in 0..64 {
-    has_bit(body >> (64 - width), place) == has_bit(u64(number), place)
   }
 
   same_bits_are_equal(body >> (64 - width), u64(number))

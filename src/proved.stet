@@ -17,7 +17,6 @@ pub fn replay_is_exact(program: Program, settings: Settings, speeds: Speeds) -> 
   (recording, run) = record(program, settings, _ => {})
   var replay = Replay(program, RaceLog.from_bytes(recording.log.to_bytes()), speeds)
   var replayed = List<Step>()
-  prove every step in run.steps { not has_run(replay.machine, step.point) }
   prove every a in 0..run.steps.size, b in 0..run.steps.size {
     a == b or run.steps[a].point != run.steps[b].point
   } by {

@@ -99,7 +99,6 @@ pub fn Recorder.close_all(edit self) {
 
   for core in 0..core_count {
     invariant @extends(old self) and @has_same_instructions(old self)
-    invariant @has_same_interrupts(old self)
 
     if @lanes[core].length > 0 { @close(core) }
   }
@@ -184,11 +183,7 @@ fn retire(edit accesses: Filter, order: Positive, edit orders: BankOrders) {
     if (old accesses).may_have(probe) { orders[probe.bank] >= order }
   }
 
-  for bank in accesses.used_banks {
-    invariant every any_bank in 0..max_banks { orders[any_bank] >= (old orders)[any_bank] }
-
-    orders[bank] = max(orders[bank], order)
-  }
+  for bank in accesses.used_banks { orders[bank] = max(orders[bank], order) }
 
   accesses.clear()
 }

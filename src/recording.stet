@@ -50,9 +50,6 @@ pub fn record(
     is_running = per_core(core => session.status(core) is :running)
     turn = scheduler.next_turn(is_running) else break
     for _ in 0..min(turn.length, instructions_left) {
-      invariant session.run.starts_with(program)
-      invariant has_reported(session.run.steps)
-
       report(session.step(turn.core, edit timer), watch)
       instructions_left -= 1
       if session.status(turn.core) is not :running { break }
@@ -91,7 +88,6 @@ inline fn Session.step(edit self, core: CoreId, edit timer: Timer?) -> Step {
   }
 
   if step.is_interrupted { @machine.interrupt(core) }
-  prove before.allows(step) and @machine == before.after(step)
   proof machine.step_changes_what_it_reports(before, step)
   @recorder.note(step, proof_only(@run.steps))
   @run = proof_only(@run.then(step, @machine))

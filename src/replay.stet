@@ -213,9 +213,7 @@ pub fn Replay.finish(edit self) -> Outcome fails Diverged {
     }
   }
 
-  while @step() is not none {
-    invariant @still_follows(old self)
-  }
+  while @step() is not none {}
 
   @machine.outcome()
 }

@@ -37,7 +37,6 @@ proof fn next_is_recorded(replay: Replay, run: Run) {
   time = run.steps.find_where(step => step.point == point) else return
   conflicts_have_run(replay.log, replay.machine, run, time)
   takes_the_same_step(run, replay.machine, time)
-  ends_as_recorded(replay.log, replay.machine.after(run.steps[time]), run)
 }
 
 // An earlier step that conflicts has a lower order. If it hadn't run, its core's next instruction

@@ -10,7 +10,6 @@ pub proof fn leads_through_start(run: Run) {
   start = run.machines[0]
   program_stays(run, 0, run.steps.size)
   prove every time, step in run.steps { not has_run(start, step.point) } by {
-    step_at(run, time)
     core_moves_on(run, step.point.core, 0, time)
   }
 
@@ -43,6 +42,8 @@ pub proof fn takes_the_same_step(run: Run, machine: Machine, time: Int) {
 
   step_at(run, time)
   program_stays(run, time, run.steps.size)
+
+  // The word that it reads has had the same stores as in the run, so it loads the same value.
   if step.access is some(access) { has_the_same_stores(run, machine, time, access.address) }
   step_reads_what_it_reports(run.machines[time], machine, step)
   step_changes_what_it_reports(machine, step)
@@ -62,17 +63,12 @@ pub proof fn takes_the_same_step(run: Run, machine: Machine, time: Int) {
   }
 
   prove run.has_cores_of(next)
-  prove run.keeps_conflicts_in_order(next)
   prove every address in 0..next.memory.size, at in 0..run.machines.size {
     if run.has_same_stores(next, address, at) {
       run.machines[at].memory.get(address) == next.memory[address]
     }
   } by {
-    if stores_to(step, address) {
-      word_stays(run, address, time + 1, at)
-    } else {
-      prove run.has_same_stores(machine, address, at)
-    }
+    if stores_to(step, address) { word_stays(run, address, time + 1, at) }
   }
 }
 
@@ -87,12 +83,10 @@ pub proof fn ends_the_same(run: Run, machine: Machine) {
 
   prove every time, step in run.steps { has_run(machine, step.point) } by { end_has_run(run, time) }
 
+  // So each word has been given all of its stores.
   prove every address in 0..machine.memory.size {
     run.has_same_stores(machine, address, run.steps.size)
   }
-
-  prove every core: CoreId { machine.has_same_core(run.end(), core) }
-  prove machine.memory == run.end().memory
 }
 
 pub proof fn end_has_run(run: Run, time: Int) {
@@ -175,10 +169,7 @@ proof fn program_stays(run: Run, from: Int, to: Int) {
   decreases to
   claim run.machines[to].has_same_program(run.machines[from])
 
-  if from < to {
-    program_stays(run, from, to - 1)
-    step_at(run, to - 1)
-  }
+  if from < to { program_stays(run, from, to - 1) }
 }
 
 proof fn step_at(run: Run, time: Int) {
@@ -188,7 +179,5 @@ proof fn step_at(run: Run, time: Int) {
   claim run.machines[time].allows(step) and run.machines[time + 1] == run.machines[time].after(step)
   claim run.machines[time + 1].differs_by(run.machines[time], step)
 
-  prove leads_to(run.machines[time], step, run.machines[time + 1])
-  unfold leads_to(run.machines[time], step, run.machines[time + 1])
   step_changes_what_it_reports(run.machines[time], step)
 }
