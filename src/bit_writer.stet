@@ -15,8 +15,7 @@ pub fn BitWriter.new() -> BitWriter {
 
 // Writes a number as `count` bits.
 pub inline fn BitWriter.put(edit self, number: u64, count: Int) {
-  require 1 <= count <= 32
-  proved require number >> count == 0
+  require 1 <= count <= 32, number >> count == 0
   claim @written() == (old self).written() + bits_of(number, count)
 
   var word = with_bits(@word, @pending, number, count), pending = @pending + count

@@ -52,6 +52,8 @@ pub spec fn code(number: Positive) -> [Int] { bits_of(u64(number), code_size(num
 
 // What `read` returns, and the position that it leaves.
 spec fn read_at(bytes: [u8], position: Size) -> (Positive?, Size) {
+  require bytes.size <= Size.max_items()
+
   var next = position
   number = read(bytes, edit next)
   (number, next)
@@ -59,6 +61,7 @@ spec fn read_at(bytes: [u8], position: Size) -> (Positive?, Size) {
 
 // The numbers that `read` gives from a position on, until it returns none.
 pub spec fn numbers_from(bytes: [u8], position: Size) -> [Positive] {
+  require bytes.size <= Size.max_items()
   decreases 8 * bytes.size - position
 
   (some(number), next) = read_at(bytes, position) else return []
@@ -67,6 +70,7 @@ pub spec fn numbers_from(bytes: [u8], position: Size) -> [Positive] {
 
 // Whether those numbers take up all the rest of the bytes.
 pub spec fn is_whole_from(bytes: [u8], position: Size) -> Bool {
+  require bytes.size <= Size.max_items()
   decreases 8 * bytes.size - position
 
   (number, next) = read_at(bytes, position)
@@ -75,6 +79,7 @@ pub spec fn is_whole_from(bytes: [u8], position: Size) -> Bool {
 
 // Reading undoes packing.
 pub proof fn reads_back(bytes: [u8], position: Size, numbers: [Positive]) {
+  require bytes.size <= Size.max_items()
   require spells(bytes, position, numbers.flat_map(code))
   decreases numbers.size
   claim numbers_from(bytes, position) == numbers and is_whole_from(bytes, position)

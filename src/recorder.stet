@@ -40,28 +40,9 @@ pub fn Recorder.next_point(self, core: CoreId) -> Point {
   Point { core, index: @lanes[core].closed.instruction_count + @lanes[core].length }
 }
 
-// Notes a core's next instruction, and any interrupt that followed it.
-pub inline fn Recorder.note(edit self, step: Step, earlier_steps: ProofOnly<List<Step>>) {
-  proved require step.point.index == @noted(step.point.core)
-  proved require @has_seen(earlier_steps)
-  claim @has_seen(earlier_steps + [step])
-  claim every id: CoreId {
-    @noted(id) == (old self).noted(id) + Int(id == step.point.core)
-  }
-
-  @note_instruction(step.point.core, step.access)
-  if step.is_interrupted { @note_interrupt(step.point.core) }
-}
-
 // Adds an instruction to its core's open stretch.
 pub inline fn Recorder.note_instruction(edit self, core: CoreId, access: Access?) {
-  claim @extends(old self)
-  claim every id: CoreId { @noted(id) == (old self).noted(id) + Int(id == core) }
-  claim @logged(core) < @noted(core)
-  claim @has_same_interrupts(old self)
-  claim if access is some(made) {
-    @has_noted(old self, core, Probe(made.address, @bank_count), made.stored is not none)
-  }
+  claim @has_added(old self, core, access)
 
   if access is some(made) {
     probe = Probe(made.address, @bank_count)
@@ -74,9 +55,7 @@ pub inline fn Recorder.note_instruction(edit self, core: CoreId, access: Access?
 // Logs an interrupt that came just after the core's latest instruction.
 pub fn Recorder.note_interrupt(edit self, core: CoreId) {
   claim @extends(old self) and @has_same_instructions(old self)
-  claim every id: CoreId {
-    @interrupts(id) == (old self).interrupts(id) + if id == core { [@noted(core)] } else { [] }
-  }
+  claim @has_added_interrupt(old self, core)
 
   @lanes[core].closed.add_interrupt(@next_point(core).index)
 }
@@ -262,6 +241,23 @@ pub spec fn Recorder.has_same_interrupts(self, earlier: Recorder) -> Bool {
   every core: CoreId { @interrupts(core) == earlier.interrupts(core) }
 }
 
+// Whether one instruction has been added to a core's open stretch since `earlier`.
+pub spec fn Recorder.has_added(self, earlier: Recorder, core: CoreId, access: Access?) -> Bool {
+  @extends(earlier)
+    and every id: CoreId { @noted(id) == earlier.noted(id) + Int(id == core) }
+    and @logged(core) < @noted(core)
+    and @has_same_interrupts(earlier)
+    and if access is some(made) {
+      @has_noted(earlier, core, Probe(made.address, @bank_count), made.stored is not none)
+    }
+}
+
+pub spec fn Recorder.has_added_interrupt(self, earlier: Recorder, core: CoreId) -> Bool {
+  every id: CoreId {
+    @interrupts(id) == earlier.interrupts(id) + if id == core { [@noted(core)] } else { [] }
+  }
+}
+
 // Whether these steps have been noted, with their interrupts and no others, and each two that
 // conflict have been put in order.
 pub spec fn Recorder.has_seen(self, steps: [Step]) -> Bool {
@@ -297,4 +293,51 @@ pub proof fn still_seen(earlier: Recorder, later: Recorder, steps: [Step]) {
   require earlier.has_seen(steps), later.extends(earlier)
   require later.has_same_instructions(earlier), later.has_same_interrupts(earlier)
   claim later.has_seen(steps)
+}
+
+// A recorder has seen one more step once it has noted the instruction, and then any interrupt.
+pub proof fn sees_step(
+  before: Recorder,
+  between: Recorder,
+  after: Recorder,
+  steps: [Step],
+  step: Step,
+) {
+  spec core = step.point.core
+
+  require before.has_seen(steps), step.point.index == before.noted(core)
+  require between.has_added(before, core, step.access)
+  require after.extends(between), after.has_same_instructions(between)
+  require if step.is_interrupted {
+    after.has_added_interrupt(between, core)
+  } else {
+    after.has_same_interrupts(between)
+  }
+
+  claim after.has_seen(steps + [step])
+
+  orders_step(before, between, steps, step)
+  keeps_orders(between, after, steps + [step])
+  prove after.has_interrupts_of(steps + [step])
+}
+
+proof fn orders_step(before: Recorder, after: Recorder, steps: [Step], step: Step) {
+  require before.remembers_all(steps), before.has_ordered(steps)
+  require step.point.index == before.noted(step.point.core)
+  require after.has_added(before, step.point.core, step.access)
+  claim after.remembers_all(steps + [step]) and after.has_ordered(steps + [step])
+
+  keeps_orders(before, after, steps)
+
+  // This is why a real conflict is never missed: the earlier access is still remembered.
+  prove every earlier in steps {
+    if run.conflict(earlier, step) {
+      after.is_logged(earlier.point) and after.order_of(earlier.point) < after.order_of(step.point)
+    }
+  }
+}
+
+proof fn keeps_orders(before: Recorder, after: Recorder, steps: [Step]) {
+  require before.remembers_all(steps), before.has_ordered(steps), after.extends(before)
+  claim after.remembers_all(steps) and after.has_ordered(steps)
 }

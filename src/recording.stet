@@ -81,15 +81,20 @@ fn Session.status(self, core: CoreId) -> Status { @machine.cores[core].status }
 inline fn Session.step(edit self, core: CoreId, edit timer: Timer?) -> Step {
   claim @run == (old @run).then(result, @machine)
 
-  spec before = @machine
   var step = @machine.step(core)
+  @recorder.note_instruction(core, step.access)
+  spec between = @recorder
   if edit timer is some(ticking) and @machine.cores[core].is_interruptible() {
     step.is_interrupted = ticking.tick()
   }
 
-  if step.is_interrupted { @machine.interrupt(core) }
-  proof machine.step_changes_what_it_reports(before, step)
-  @recorder.note(step, proof_only(@run.steps))
+  if step.is_interrupted {
+    @machine.interrupt(core)
+    @recorder.note_interrupt(core)
+  }
+
+  proof machine.step_changes_what_it_reports(old @machine, step)
+  proof recorder.sees_step(old @recorder, between, @recorder, @run.steps, step)
   @run = proof_only(@run.then(step, @machine))
   step
 }

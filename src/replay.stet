@@ -290,7 +290,7 @@ inline fn Lane.advance(edit self, logged: Track, index: Size) -> Bool {
 }
 
 fn Lane.start_stretch(edit self, logged: Track) {
-  proved require @stretch_left == 0
+  require @stretch_left == 0
   claim @has_orders(logged, orders_in((old @reader).stretches_left(logged)))
   claim @next_interrupt == old @next_interrupt
   claim @reader.interrupts_left(logged) == (old @reader).interrupts_left(logged)
