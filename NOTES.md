@@ -19,4 +19,4 @@
 - A `compare_swap` that doesn't match counts as a read. A store counts as a write even if it leaves the value as it was.
 - A replay only goes forward. `run_to` refuses a point that has passed or isn't in the log, and then leaves the replay where it was.
 - A replay that has diverged fails every later step.
-- Logs are saved in version 2 of the format. One of version 1 still replays, but the check at its end leaves out each core's status and interrupt state.
+- Logs are saved in version 2 of the format. One of version 1 is still read and replayed, and stays version 1 if it's saved again.

@@ -93,15 +93,25 @@ bench/main.stet runs 200 million instructions of each workload below, at about 3
 | Nothing but a fight for one lock | 35 MB | 941 MB |
 
 ## What's proved
-- If the recorder is told of two accesses to the same word by different cores, and one is a write, it gives the earlier one's stretch the lower order. That holds for every filter size, whatever happens before, between and after them (src/proved.stet).
-- An instruction changes no other core, and no word of memory but the store that it reports. A load that it reports has the value that memory held.
-- When a replay picks a core, it picks one whose stretch waits for no other core's, and there's always one while any has work left.
-- If `run_to` succeeds, the replay's next point is the one that was asked for.
-- No bytes can make reading a log panic or hang.
+These hold for every program, every setting and any replay speeds. src/proved.stet states the first two, on the package's own calls.
+- **A replay is exact.** A recording's log, saved and read back, is accepted and never diverges. The replay takes each recorded step once and no other, with the same load, store and interrupt, and ends with the recorded machine.
+- **It can stop before any recorded instruction.** Memory then holds the value that the instruction loaded when it was recorded, and the replay still goes on to the recorded end. `run_to` only refuses a point that has passed or isn't in the log, and then changes nothing.
+- **A real conflict is never missed.** If two cores access the same word in a recording, and one of them writes, the log gives the earlier access the lower order. The log also has each core's number of instructions, and says rightly which of them were interrupted (src/recording.stet).
+- **A step reports all that it reads and changes** outside its own core. It would do just the same if every other word and core were different (src/machine.stet).
+- **Nothing is lost in packing or saving.** A track gives back the stretches and interrupts that were written, and `from_bytes` undoes `to_bytes` (src/track.stet, src/race_log.stet).
+
+These hold for any log, even a forged one:
+- A replay runs an instruction only if the log has it and no core's next one has a lower order, and interrupts just where the log says. It ends without an error only if it has run the whole log and the final hash matches. Once it has diverged, every step fails (src/replay.stet).
+- No bytes can make `from_bytes` panic or hang.
+
+**Where the proofs stop.** Apart from that last one, they're about calls that return, so they don't show that recording or replaying never panics. They compare a replay with its recording, and not with the instruction table above. They rely on the claims of Stet's own libraries. A closure for `record_watching` or `run_until` is only covered if it's one that this package passes.
 
 These are only tested:
-- That a whole replay has the recorded loads, stores and interrupts. Random racing programs are compared with a full trace, step by step, over many speeds and filter sizes. That covers what the proofs leave out: that every access reaches the recorder, that stretches survive packing, and that a replay keeps to their lengths.
-- That every instruction can be stopped at, and that stopping changes nothing.
-- The size of the log, the refusal of a damaged one, each instruction's effect, and the assembler.
+- That recording and replaying don't panic. Random racing programs are also compared with a full trace, step by step, and in the order that `record_watching` reports.
+- Each instruction's effect, the assembler, and that recording follows its settings and replay its speeds.
+- That stopping doesn't change how a replay interleaves the cores, that a watchpoint stops at the first match, and that a fault is replayed last.
+- The size of the log.
+- That the checks below notice a change to the log, the code, the starting memory or the final state.
+- That logs saved by earlier releases still replay (tests/saved.tests).
 
-At run time, a log is checked by its CRC, and against a hash of its program. The end of a replay is checked against a hash of every recorded load and of the final state, and fails with `Diverged` if they differ. These catch accidents, and not forgery.
+**Checked at run time.** A log is checked by its CRC, and against a hash of its program's code and starting memory. The end of a replay is checked against a hash of every recorded load, the final memory and all of each core's final state, and fails with `Diverged` if they differ. That check only comes at the end, and only sees an interrupt by its effects. In a log of version 1 it leaves out each core's status and interrupt state. These catch accidents, and not forgery.
