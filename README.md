@@ -42,7 +42,7 @@ The demo hunts for a bug in a lock (demo/bank.asm), which first shows in the 468
 | `record_watching(program, settings, watch)` | Also passes each `Step` to a closure. |
 | `log.to_bytes()`, `RaceLog.from_bytes(bytes)` | Save and read a log. Keep the program too, since the log doesn't hold it. |
 | `log.stretches(core)`, `interrupts(core)`, `instruction_count(core)` | Show what's in a log. |
-| `Replay(program, log, speeds)` | Starts a replay. Copy one to make a checkpoint. |
+| `Replay(program, log, speeds)` | Starts a replay. Copy one to make a checkpoint, which shares the log and the code. |
 | `replay.step()`, `next_point()` | Run the next instruction, or name it. |
 | `replay.run_to(point)` | Stops just before an instruction. A `Point` is a core, and how many instructions that core ran before it. |
 | `replay.run_until(test)` | Stops just after a step that passes a test, as a watchpoint does. |
@@ -102,6 +102,7 @@ These hold for every program, every setting and any replay speeds. src/proved.st
 
 These hold for any log, even a forged one:
 - A replay runs an instruction only if the log has it and no core's next one has a lower order, and interrupts just where the log says. It ends without an error only if it has run the whole log and the final hash matches. Once it has diverged, every step fails (src/replay.stet).
+- A checkpoint takes space for its machine's memory, and no more for a longer log or program (src/proved.stet).
 - No bytes can make `from_bytes` panic or hang.
 
 **Where the proofs stop.** Apart from that last one, they're about calls that return, so they don't show that recording or replaying never panics. They compare a replay with its recording, and not with the instruction table above. They rely on the claims of Stet's own libraries. A closure for `record_watching` or `run_until` is only covered if it's one that this package passes.

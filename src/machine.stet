@@ -48,7 +48,7 @@ pub data Step { point: Point, pc: u32, access: Access?, is_interrupted: Bool = f
 pub type Outcome = unfinished | halted | faulted(Point, Fault)
 
 pub type Machine {
-  code: List<Instruction>,
+  code: Frozen<List<Instruction>>,  // Copies of a machine share this.
   pub readonly memory: List<u32>,
   pub readonly cores: [Core; core_count] = [Core {}; core_count],
   load_hashes: [u64; core_count] = [0; core_count],
@@ -57,7 +57,7 @@ pub type Machine {
 pub Machine is Equal
 
 internal fn Machine.new(program: Program) -> Machine {
-  Machine { code: program.code, memory: program.memory }
+  Machine { code: Frozen.of(program.code), memory: program.memory }
 }
 
 pub fn Machine.outcome(self) -> Outcome {
@@ -236,7 +236,7 @@ fn Core.stop(edit self, status: Status) -> Access? {
 // The rest of this file is for proofs. It describes a step by running the code above on a copy.
 
 internal spec fn Machine.is_start_of(self, program: Program) -> Bool {
-  self == Machine { code: program.code, memory: program.memory }
+  self == Machine { code: Frozen.of(program.code), memory: program.memory }
 }
 
 internal spec fn Machine.can_run(self, core: CoreId) -> Bool {

@@ -52,10 +52,11 @@ type Lane {
 
 type State = running | ended | diverged
 
-// A copy of a replay is a checkpoint, which can be run on from where it was made.
+// A copy of a replay is a checkpoint, which can be run on from where it was made. Copies share the
+// log.
 pub type Replay {
   pub readonly machine: Machine,
-  log: RaceLog,
+  log: Frozen<RaceLog>,
   scheduler: Scheduler,
   lanes: [Lane; core_count],
   state: State = :running,
@@ -89,7 +90,13 @@ pub fn Replay.new(program: Program, take log: RaceLog, speeds: Speeds = Speeds {
 
   if log.program_fingerprint != program.fingerprint { fail WrongProgram {} }
   lanes = per_core(core => Lane(log.tracks[core]))
-  var replay = Replay { machine: Machine(program), log, scheduler: Scheduler(speeds), lanes }
+  var replay = Replay {
+    machine: Machine(program),
+    log: Frozen.of(log),
+    scheduler: Scheduler(speeds),
+    lanes,
+  }
+
   replay.start_turn()
   replay
 }
