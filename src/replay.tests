@@ -60,3 +60,24 @@ test "a log diverges if it only differs in an interrupt that leaves the pc where
     expect replay.finish() == :unfinished
   }
 }
+
+// Core 0 traps, and the others halt. Nothing is shared, so any order leaves the same machine.
+test "a log diverges if it goes on after a fault, and nothing more is run" {
+  program = Program(assemble("core r1\n jump_ne r1, r0, 3\n trap 7\n halt"), [])
+  var recorded = Machine(program)
+  for i in reverse 0..12 { _ = recorded.step(i / 3) }
+  fault_order: Size = each(1, 3, 5, 7)
+  tracks = per_core(core => {
+    var writer = track.Writer()
+    writer.add_stretch(Stretch { length: 3, order: if core == 0 { fault_order } else { 2 * core } })
+    writer.finish()
+  })
+
+  var replay = Replay(program, RaceLog(tracks, program.fingerprint, recorded.digest()))
+  if fault_order == 7 {
+    expect replay.finish() == :faulted(Point { core: 0, index: 2 }, :trap(7))
+  } else {
+    expect replay.finish() fails Diverged {}
+    expect replay.machine.cores.count(core => core.executed > 0) == (fault_order + 1) / 2
+  }
+}
