@@ -124,6 +124,11 @@ pub inline fn Replay.step(edit self) -> Step? fails Diverged {
       and @machine.differs_by(old @machine, step)
   }
 
+  // Nor does anything run after a fault.
+  claim if (old self).keeps_to_log() and succeeds and result is not none {
+    every core in old @machine.cores { core.status is not :faulted(_) }
+  }
+
   // It only ends once it has run the whole log, and has the machine that the log ends with.
   claim if (old self).keeps_to_log() and succeeds and result is none {
     @log.is_used_up(@machine) and @log.ends_with(@machine)
