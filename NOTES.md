@@ -14,7 +14,7 @@
 6. A log that's damaged, or is for another program, is refused and never passed off as the recorded run.
 
 ## Other rules
-- The first fault on any core ends the whole run. It counts as an instruction, leaves the pc on itself, and is always the last instruction of a replay.
+- The first fault on any core ends the whole run. It counts as an instruction, leaves the pc on itself, and is always the last instruction of a replay. A log that goes on after one diverges.
 - An interrupt comes just after an instruction, and that instruction's step reports it. None is held pending while interrupts are disabled.
 - A `compare_swap` that doesn't match counts as a read. A store counts as a write even if it leaves the value as it was.
 - A replay only goes forward. `run_to` refuses a point that has passed or isn't in the log, and then leaves the replay where it was.

@@ -101,7 +101,7 @@ These hold for every program, every setting and any replay speeds. src/proved.st
 - **Nothing is lost in packing or saving.** A track gives back the stretches and interrupts that were written, and `from_bytes` undoes `to_bytes` (src/track.stet, src/race_log.stet).
 
 These hold for any log, even a forged one:
-- A replay runs an instruction only if the log has it and no core's next one has a lower order, and interrupts just where the log says. It ends without an error only if it has run the whole log and the final hash matches. Once it has diverged, every step fails (src/replay.stet).
+- A replay runs an instruction only if the log has it and no core's next one has a lower order, and interrupts just where the log says. Nothing runs after a fault. It ends without an error only if it has run the whole log and the final hash matches. Once it has diverged, every step fails (src/replay.stet).
 - A checkpoint takes space for its machine's memory, and no more for a longer log or program (src/proved.stet).
 - No bytes can make `from_bytes` panic or hang.
 
@@ -110,7 +110,7 @@ These hold for any log, even a forged one:
 These are only tested:
 - That recording and replaying don't panic. Random racing programs are also compared with a full trace, step by step, and in the order that `record_watching` reports.
 - Each instruction's effect, the assembler, and that recording follows its settings and replay its speeds.
-- That stopping doesn't change how a replay interleaves the cores, that a watchpoint stops at the first match, and that a fault is replayed last.
+- That stopping doesn't change how a replay interleaves the cores, and that a watchpoint stops at the first match.
 - The size of the log.
 - That the checks below notice a change to the log, the code, the starting memory or the final state.
 - That logs saved by earlier releases still replay (tests/saved.tests).

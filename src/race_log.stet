@@ -15,7 +15,7 @@ import cursor { Cursor }
 import leb128
 import ./machine { CoreId, Machine, Point, Program, Step, core_count, per_core }
 import ./run { Run, conflict }
-import ./track { Stretch, Track }
+import ./track { Stretch, Track, is_last }
 
 const signature: [u8] = ['R', 'A', 'C', 'E']
 const header_size = 5
@@ -169,8 +169,8 @@ internal spec fn RaceLog.is_of(self, program: Program, run: Run) -> Bool {
     and @describes(run.steps, run.end())
 }
 
-// Whether the log has the run's instructions and interrupts, and gives the earlier of each two
-// conflicting steps the lower order.
+// Whether the log has the run's instructions and interrupts, gives the earlier of each two
+// conflicting steps the lower order, and gives a fault the highest.
 internal spec fn RaceLog.describes(self, steps: [Step], end: Machine) -> Bool {
   @is_used_up(end)
     and every step in steps { step.is_interrupted == @interrupts_after(step.point) }
@@ -179,6 +179,7 @@ internal spec fn RaceLog.describes(self, steps: [Step], end: Machine) -> Bool {
         @order_of(steps[earlier].point) < @order_of(steps[later].point)
       }
     }
+    and every id, core in end.cores { core.status is not :faulted(_) or is_last(@tracks, id) }
     and @ends_with(end)
 }
 

@@ -13,7 +13,7 @@ import ./filter { BankCount, Filter, Probe, max_banks }
 import ./gamma { Positive }
 import ./machine { Access, CoreId, Point, Step, core_count, per_core }
 import ./run
-import ./track { Stretch, Track }
+import ./track { Stretch, Track, is_last }
 
 // For each bank, the highest order of any closed stretch that used it.
 type BankOrders = [Size; max_banks]
@@ -26,6 +26,7 @@ type Lane {
   order: Positive = 1,
   closed: track.Writer = track.Writer(),
 }
+  claim every order in @closed.orders() { order < @order }
 
 pub type Recorder {
   pub readonly bank_count: BankCount,
@@ -65,6 +66,7 @@ pub fn Recorder.note_interrupt(edit self, core: CoreId) {
 pub fn Recorder.order_last(edit self, core: CoreId) {
   claim @extends(old self) and @has_same_instructions(old self)
   claim @has_same_interrupts(old self)
+  claim if @logged(core) < @noted(core) { @has_put_last(core) }
 
   for other in 0..core_count {
     if other != core { @lanes[core].raise_above(@lanes[other].order) }
@@ -72,12 +74,13 @@ pub fn Recorder.order_last(edit self, core: CoreId) {
 }
 
 pub fn Recorder.close_all(edit self) {
-  claim @extends(old self)
+  claim @extends(old self) and @has_same_orders(old self)
   claim every core: CoreId { @logged(core) == (old self).noted(core) }
   claim @has_same_interrupts(old self)
 
   for core in 0..core_count {
     invariant @extends(old self) and @has_same_instructions(old self)
+    invariant @has_same_orders(old self)
 
     if @lanes[core].length > 0 { @close(core) }
   }
@@ -91,14 +94,22 @@ pub fn Recorder.finish(take self) -> [Track; core_count] {
 
   claim every point: Point {
     if (old self).is_noted(point) {
-      order = result[point.core].orders()[point.index]
-      order >= (old self).order_of(point)
-        and (order == (old self).order_of(point) or not (old self).is_logged(point))
+      result[point.core].orders()[point.index] == (old self).order_of(point)
     }
   }
 
+  claim every core: CoreId {
+    if (old self).has_put_last(core) { is_last(result, core) }
+  }
+
   @close_all()
-  per_core(core => replace(edit @lanes[core].closed, track.Writer()).finish())
+  tracks = per_core(core => replace(edit @lanes[core].closed, track.Writer()).finish())
+  prove every core in 0..core_count, index in 0..tracks[core].orders().size {
+    (old self).is_noted(Point { core, index })
+      and tracks[core].orders()[index] == (old self).order_of(Point { core, index })
+  }
+
+  tracks
 }
 
 fn Recorder.note_read(edit self, core: CoreId, probe: Probe) {
@@ -143,7 +154,7 @@ fn Recorder.note_write(edit self, core: CoreId, probe: Probe) {
 // Logs a core's open stretch, and starts its next one.
 fn Recorder.close(edit self, core: CoreId) {
   claim @extends(old self) and @has_same_instructions(old self)
-  claim @has_same_interrupts(old self)
+  claim @has_same_interrupts(old self) and @has_same_orders(old self)
   claim @lanes[core].length == 0
   claim every other: CoreId { other == core or identical(@lanes[other], old @lanes[other]) }
 
@@ -218,6 +229,19 @@ pub spec fn Recorder.extends(self, earlier: Recorder) -> Bool {
 
 pub spec fn Recorder.has_same_instructions(self, earlier: Recorder) -> Bool {
   every core: CoreId { @noted(core) == earlier.noted(core) }
+}
+
+spec fn Recorder.has_same_orders(self, earlier: Recorder) -> Bool {
+  every point: Point {
+    if earlier.is_noted(point) { @order_of(point) == earlier.order_of(point) }
+  }
+}
+
+// Whether a core's latest instruction is ordered after all of the other cores' instructions.
+pub spec fn Recorder.has_put_last(self, core: CoreId) -> Bool {
+  @logged(core) < @noted(core) and every point: Point {
+    if point.core != core and @is_noted(point) { @order_of(point) < @lanes[core].order }
+  }
 }
 
 // Whether a core's open stretch shows an access, and comes after all that conflicts with it.

@@ -46,10 +46,14 @@ pub fn record(
   while instructions_left > 0 {
     invariant session.run.starts_with(program)
     invariant has_reported(session.run.steps)
+    invariant every core in session.machine.cores { core.status is not :faulted(_) }
 
     is_running = per_core(core => session.status(core) is :running)
     turn = scheduler.next_turn(is_running) else break
     for _ in 0..min(turn.length, instructions_left) {
+      invariant session.run.starts_with(program)
+      invariant every core in session.machine.cores { core.status is not :faulted(_) }
+
       report(session.step(turn.core, edit timer), watch)
       instructions_left -= 1
       if session.status(turn.core) is not :running { break }
@@ -62,6 +66,7 @@ pub fn record(
     }
   }
 
+  prove session.has_put_fault_last()
   whole_run = session.run
   (session.finish(program), whole_run)
 }
@@ -71,6 +76,7 @@ inline fn report(step: Step, watch: fn(Step)) { watch(step) }
 
 fn Session.new(program: Program, filter_banks: BankCount) -> Session {
   claim result.run.starts_with(program) and result.run.steps.is_empty()
+  claim result.machine.is_start_of(program)
 
   machine = Machine(program)
   Session { run: proof_only(Run.starting_at(machine)), machine, recorder: Recorder(filter_banks) }
@@ -80,6 +86,8 @@ fn Session.status(self, core: CoreId) -> Status { @machine.cores[core].status }
 
 inline fn Session.step(edit self, core: CoreId, edit timer: Timer?) -> Step {
   claim @run == (old @run).then(result, @machine)
+  claim @recorder.logged(core) < @recorder.noted(core)
+  claim every other: CoreId { other == core or @status(other) == (old self).status(other) }
 
   var step = @machine.step(core)
   @recorder.note_instruction(core, step.access)
@@ -101,6 +109,7 @@ inline fn Session.step(edit self, core: CoreId, edit timer: Timer?) -> Step {
 
 fn Session.order_last(edit self, core: CoreId) {
   claim @run == old @run
+  claim if old @recorder.logged(core) < old @recorder.noted(core) { @recorder.has_put_last(core) }
 
   @recorder.order_last(core)
   proof recorder.still_seen(old @recorder, @recorder, @run.steps)
@@ -109,10 +118,18 @@ fn Session.order_last(edit self, core: CoreId) {
 fn Session.finish(take self, program: Program) -> Recording {
   claim result.machine == old @machine
   claim result.log.program_fingerprint == program.fingerprint
-  claim result.log.describes((old @run).steps, result.machine)
+  claim if (old self).has_put_fault_last() {
+    result.log.describes((old @run).steps, result.machine)
+  }
 
   Session { machine, recorder, .. } = take self
   Recording { log: RaceLog(recorder.finish(), program.fingerprint, machine.digest()), machine }
+}
+
+spec fn Session.has_put_fault_last(self) -> Bool {
+  every id, core in @machine.cores {
+    if core.status is :faulted(_) { @recorder.has_put_last(id) }
+  }
 }
 
 spec fn has_reported(steps: [Step]) -> Bool {

@@ -9,8 +9,8 @@ import ./machine {
 }
 import ./race_log { RaceLog }
 import ./run {
-  Run, conflict, end_has_run, ends_the_same, has_run, has_step_for, leads_through_start, leads_to,
-  takes_the_same_step,
+  Run, conflict, end_has_run, ends_the_same, fault_is_final, has_run, has_step_for,
+  leads_through_start, leads_to, takes_the_same_step,
 }
 import ./scheduler { Scheduler, Speeds, Turn }
 import ./track { Track, orders_in }
@@ -233,14 +233,25 @@ pub fn Replay.finish(edit self) -> Outcome fails Diverged {
 // Picks the core that runs next. If none is left, it checks that this was the recorded run.
 fn Replay.start_turn(edit self) {
   claim @machine == old @machine and @log == old @log
-  claim if (old self).has_lanes_in_place() and old @state is :running { @keeps_to_log() }
+  claim if (old self).has_lanes_in_place()
+      and (old self).has_no_earlier_fault()
+      and old @state is :running {
+    @keeps_to_log()
+  }
+
   claim if (old self).has_lanes_in_place() and fails {
-    @log.is_used_up(@machine) and not @log.ends_with(@machine)
+    if @log.is_used_up(@machine) {
+      not @log.ends_with(@machine)
+    } else {
+      @machine.cores[old @turn.core].status is :faulted(_)
+    }
   }
 
   claim if old @state is :running { fails == (@state is :diverged) }
 
   if @scheduler.next_turn(ready_cores(@lanes)) is some(turn) {
+    // A fault ends a run, so no recording's log has anything after one.
+    if @machine.cores[@turn.core].status is :faulted(_) { fail @diverge() }
     @turn = Turn { ..turn, length: min(turn.length, @lanes[turn.core].stretch_left) }
   } else if @log.ends_with(@machine) {
     @state = :ended
@@ -343,7 +354,7 @@ spec fn Replay.still_follows(self, earlier: Replay) -> Bool {
 // Whether the lanes and the turn are what the log asks for, given how far each core has run.
 spec fn Replay.keeps_to_log(self) -> Bool {
   match @state {
-    :running => @has_lanes_in_place() and @is_turn_ready()
+    :running => @has_lanes_in_place() and @is_turn_ready() and @has_no_earlier_fault()
     :ended => @log.is_used_up(@machine) and @log.ends_with(@machine)
     :diverged => true
   }
@@ -356,6 +367,11 @@ spec fn Replay.has_lanes_in_place(self) -> Bool {
 spec fn Replay.is_turn_ready(self) -> Bool {
   lane = @lanes[@turn.core]
   1 <= @turn.length <= lane.stretch_left and not any other in @lanes { lane.waits_for(other) }
+}
+
+// Whether no core has faulted, unless it's the one whose turn it is.
+spec fn Replay.has_no_earlier_fault(self) -> Bool {
+  every id, core in @machine.cores { id == @turn.core or core.status is not :faulted(_) }
 }
 
 // Whether what's left in a lane is what its track has after this many instructions.

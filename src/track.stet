@@ -279,6 +279,14 @@ proof fn one_more_interrupt(numbers: [Positive], start: Int, gap: Positive) {
   if numbers.first() is some(first) { one_more_interrupt(numbers[1..], start + first, gap) }
 }
 
+// Whether one track's last instruction is ordered after all of the other tracks' instructions.
+pub spec fn is_last(tracks: [Track], core: Int) -> Bool {
+  last = tracks.get(core)?.orders().last() else return false
+  every other, logged in tracks {
+    other == core or every order in logged.orders() { order < last }
+  }
+}
+
 pub spec fn never_falls(orders: [Int]) -> Bool {
   every earlier in 0..orders.size, later in 0..orders.size {
     earlier > later or orders[earlier] <= orders[later]

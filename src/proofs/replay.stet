@@ -16,6 +16,9 @@ spec fn Replay.is_next_in(self, run: Run) -> Bool {
     and step.is_interrupted == @log.interrupts_after(point)
     and is_following(@log, @machine.after(step), run)
     and may_end(@log, @machine.after(step), run)
+    and if @machine.after(step).cores[point.core].status is :faulted(_) {
+      @log.is_used_up(@machine.after(step))
+    }
 }
 
 proof fn follows_at_start(log: RaceLog, program: Program, run: Run) {
@@ -37,6 +40,11 @@ proof fn next_is_recorded(replay: Replay, run: Run) {
   time = run.steps.find_where(step => step.point == point) else return
   conflicts_have_run(replay.log, replay.machine, run, time)
   takes_the_same_step(run, replay.machine, time)
+  step_changes_what_it_reports(replay.machine, run.steps[time])
+  step_changes_what_it_reports(run.machines[time], run.steps[time])
+  if run.machines[time + 1].cores[point.core].status is :faulted(_) {
+    fault_is_final(run, point.core, time + 1)
+  }
 }
 
 // An earlier step that conflicts has a lower order. If it hadn't run, its core's next instruction

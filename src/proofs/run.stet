@@ -97,6 +97,19 @@ pub proof fn end_has_run(run: Run, time: Int) {
   core_moves_on(run, run.steps[time].point.core, time + 1, run.steps.size)
 }
 
+// A core that has faulted is as the run left it.
+pub proof fn fault_is_final(run: Run, core: CoreId, time: Int) {
+  require run.is_valid(), 0 <= time < run.machines.size
+  require run.machines[time].cores[core].status is :faulted(_)
+  decreases run.steps.size - time
+  claim run.end().cores[core] == run.machines[time].cores[core]
+
+  if time < run.steps.size {
+    step_at(run, time)
+    fault_is_final(run, core, time + 1)
+  }
+}
+
 // Each instruction that a core ran is one of the steps.
 pub proof fn has_step_for(run: Run, point: Point, time: Int) {
   require run.is_valid(), 0 <= time < run.machines.size
