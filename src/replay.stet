@@ -130,9 +130,7 @@ pub inline fn Replay.step(edit self) -> Step? fails Diverged {
   }
 
   // It only ends once it has run the whole log, and has the machine that the log ends with.
-  claim if (old self).keeps_to_log() and succeeds and result is none {
-    @log.is_used_up(@machine) and @log.ends_with(@machine)
-  }
+  claim if (old self).keeps_to_log() and succeeds and result is none { @is_at_logged_end() }
 
   // If the log describes a run, each step is one of that run's, and the end is that run's too.
   claim every run: Run {
@@ -203,6 +201,7 @@ pub fn Replay.run_to(edit self, point: Point) fails BadPoint | Diverged {
 // Stops just after the next step that passes a test, and returns it. If none does, this runs to the
 // end of the log.
 pub fn Replay.run_until(edit self, matches: fn(Step) -> Bool) -> Step? fails Diverged {
+  claim if (old self).keeps_to_log() and succeeds and result is none { @is_at_logged_end() }
   claim every run: Run {
     if (old self).follows(run) {
       succeeds and if result is some(step) { run.steps.has(step) } else { @machine == run.end() }
@@ -219,6 +218,7 @@ pub fn Replay.run_until(edit self, matches: fn(Step) -> Bool) -> Step? fails Div
 
 // Runs to the end of the log.
 pub fn Replay.finish(edit self) -> Outcome fails Diverged {
+  claim if (old self).keeps_to_log() and succeeds { @is_at_logged_end() }
   claim every run: Run {
     if (old self).follows(run) {
       succeeds and @machine == run.end() and result == run.end().outcome()
@@ -355,9 +355,13 @@ spec fn Replay.still_follows(self, earlier: Replay) -> Bool {
 spec fn Replay.keeps_to_log(self) -> Bool {
   match @state {
     :running => @has_lanes_in_place() and @is_turn_ready() and @has_no_earlier_fault()
-    :ended => @log.is_used_up(@machine) and @log.ends_with(@machine)
+    :ended => @is_at_logged_end()
     :diverged => true
   }
+}
+
+spec fn Replay.is_at_logged_end(self) -> Bool {
+  @log.is_used_up(@machine) and @log.ends_with(@machine)
 }
 
 spec fn Replay.has_lanes_in_place(self) -> Bool {
