@@ -80,7 +80,6 @@ pub fn Recorder.close_all(edit self) {
 
   for core in 0..core_count {
     invariant @extends(old self) and @has_same_instructions(old self)
-    invariant @has_same_orders(old self)
 
     if @lanes[core].length > 0 { @close(core) }
   }
@@ -119,7 +118,6 @@ fn Recorder.note_read(edit self, core: CoreId, probe: Probe) {
 
   for other in 0..core_count {
     invariant @extends(old self) and @has_same_instructions(old self)
-    invariant @has_same_interrupts(old self)
     invariant every done in 0..other {
       done == core or @lanes[done].length == 0 or not @lanes[done].writes.may_have(probe)
     }

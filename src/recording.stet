@@ -66,6 +66,7 @@ pub fn record(
     }
   }
 
+  // A fault leaves the loop at once, so no other core has run since it was ordered last.
   prove session.has_put_fault_last()
   whole_run = session.run
   (session.finish(program), whole_run)
