@@ -4,6 +4,8 @@
 - **Should the cores reorder their loads and stores?** The spec names no memory model. They don't: each instruction is atomic and a store is seen by every core at once. A bug that needs a store buffer can't happen here.
 - **May a program change its own code?** It can't. Code is kept apart from the shared memory, so fetching an instruction never conflicts with a store.
 - **What does "any instruction" mean, when cores interleave differently on each replay?** An instruction is named by its core, and by how many that core ran before it. That core, and whatever the instruction is about to read, are as they were when recorded. Other cores may be ahead or behind in work that doesn't conflict with it.
+- **Can a log come from someone who'd tamper with it?** It's assumed not, so rule 6 rests on a CRC-32. If a log is changed and its CRC is mended, a replay can stop in a wrong run and only diverge later. If the change moves an interrupt and leaves the same loads and final state, it never diverges. A signature would close both gaps, and needs a key and a new format. Until then, a caller can close the first by finishing a copy of the replay before studying it.
+- **Should `record` have an instruction limit by default?** It has none, since any number would cut some real run short. So a program that deadlocks is recorded forever, and if it spins on `swap`, its log grows by about 15 MB a second. The alternative is to make the caller always give a limit, or `none`.
 
 ## Rules that must always hold
 1. On replay, every load returns the value that it returned during recording, whatever the speeds.

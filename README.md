@@ -105,14 +105,14 @@ These hold for any log, even a forged one:
 - A checkpoint takes space for its machine's memory, and no more for a longer log or program (src/proved.stet).
 - No bytes can make `from_bytes` panic or hang.
 
-**Where the proofs stop.** Apart from that last one, they're about calls that return, so they don't show that recording or replaying never panics. They compare a replay with its recording, and not with the instruction table above. They rely on the claims of Stet's own libraries. A closure for `record_watching` or `run_until` is only covered if it's one that this package passes.
+**Where the proofs stop.** Apart from that last one, they're about calls that return, so they don't show that recording or replaying never panics or hangs. They compare a replay with its recording, and not with the instruction table above. They rely on the claims of Stet's own libraries. A closure for `record_watching` or `run_until` is only covered if it's one that this package passes.
 
 These are only tested:
-- That recording and replaying don't panic. Random racing programs are also compared with a full trace, step by step, and in the order that `record_watching` reports.
+- That recording and replaying don't panic, and that a replay ends. Random racing programs are also compared with a full trace, step by step, and in the order that `record_watching` reports.
 - Each instruction's effect, the assembler, and that recording follows its settings and replay its speeds.
 - That stopping doesn't change how a replay interleaves the cores, and that a watchpoint stops at the first match.
 - The size of the log.
 - That the checks below notice a change to the log, the code, the starting memory or the final state.
 - That logs saved by earlier releases still replay (tests/saved.tests).
 
-**Checked at run time.** A log is checked by its CRC, and against a hash of its program's code and starting memory. The end of a replay is checked against a hash of every recorded load, the final memory and all of each core's final state, and fails with `Diverged` if they differ. That check only comes at the end, and only sees an interrupt by its effects. In a log of version 1 it leaves out each core's status and interrupt state. These catch accidents, and not forgery.
+**Checked at run time.** A log is checked by its CRC, and against a hash of its program's code and starting memory. The end of a replay is checked against a hash of every recorded load, the final memory and all of each core's final state, and fails with `Diverged` if they differ. That check only comes at the end, so `run_to` and `run_until` can stop in a run that later diverges. It only sees an interrupt by its effects. In a log of version 1 it leaves out each core's status and interrupt state. These catch accidents, and not forgery.

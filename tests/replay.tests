@@ -164,6 +164,8 @@ fn fate_of(code: Program, saved: [u8]) -> Fate {
   :replayed(by_core(remaining_steps(edit replay) catch Diverged(_) { return :diverged }))
 }
 
+// This holds for these programs, whose handler leaves a mark. In others, an interrupt can be moved
+// unnoticed (NOTES.md).
 test "damage that gets past the checksum is refused, or else makes no difference" {
   code = random_program(each(1..=4))
   (recording, recorded) =
