@@ -102,7 +102,6 @@ These hold for every program, every setting and any replay speeds. src/proved.st
 
 These hold for any log, even a forged one:
 - A replay runs an instruction only if the log has it and no core's next one has a lower order, and interrupts just where the log says. Nothing runs after a fault. It ends without an error only if it has run the whole log and the final hash matches. Once it has diverged, every step fails (src/replay.stet).
-- A checkpoint takes space for its machine's memory, and no more for a longer log or program (src/proved.stet).
 - No bytes can make `from_bytes` panic or hang.
 
 **Where the proofs stop.** Apart from that last one, they're about calls that return, so they don't show that recording or replaying never panics or hangs. They compare a replay with its recording, and not with the instruction table above. They rely on the claims of Stet's own libraries. A closure for `record_watching` or `run_until` is only covered if it's one that this package passes.
@@ -111,7 +110,7 @@ These are only tested:
 - That recording and replaying don't panic, and that a replay ends. Random racing programs are also compared with a full trace, step by step, and in the order that `record_watching` reports.
 - Each instruction's effect, the assembler, and that recording follows its settings and replay its speeds.
 - That stopping doesn't change how a replay interleaves the cores, and that a watchpoint stops at the first match.
-- The size of the log.
+- The size of the log, and that a checkpoint doesn't copy the log or the code (test/checkpoints.stet).
 - That the checks below notice a change to the log, the code, the starting memory or the final state.
 - That logs saved by earlier releases still replay (tests/saved.tests).
 

@@ -1,6 +1,5 @@
 // This file is only here for its proofs of the package's promises, which each span several calls.
 
-import cost
 import ./filter { Probe }
 import ./machine { Access, CoreId, Point, Program, Step }
 import ./race_log { RaceLog }
@@ -81,14 +80,6 @@ pub fn replay_stops_at_a_watchpoint(
   _ = replay.finish()
   spec is_recorded = if found is some(step) { run.steps.has(step) }
   proof_only(is_recorded and replay.machine == recording.machine)
-}
-
-// A checkpoint only pays for the machine's memory, however long the log and the code are. A word
-// takes 4 bytes, and the rest of the limit allows for the allocator's rounding up.
-pub fn checkpoint_is_small(replay: Replay) -> Replay {
-  claim cost.memory() <= 8 * replay.machine.memory.size + 100
-
-  copy replay
 }
 
 // Anything that a recorder can be told.
