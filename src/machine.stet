@@ -13,12 +13,17 @@ pub inline fn per_core<T, E>(make: fn(CoreId) -> T fails E) -> [T; core_count] {
   [make(0), make(1), make(2), make(3)]
 }
 
-// Decoded code, and the words that memory holds at the start.
-pub type Program { code: List<Instruction>, memory: List<u32>, internal readonly fingerprint: u64 }
+// Decoded code, and the words that memory holds at the start. Copies share both, so that a replay
+// can keep its program without growing.
+pub type Program {
+  code: Frozen<List<Instruction>>,
+  memory: Frozen<List<u32>>,
+  internal readonly fingerprint: u64,
+}
 
 pub fn Program.new(code: [u8], take memory: List<u32>) -> Program fails BadCode {
   fingerprint = hash_words(xxh.xxh64(code), memory)
-  Program { code: instruction.decode_all(code), memory, fingerprint }
+  Program { code: Frozen.of(instruction.decode_all(code)), memory: Frozen.of(memory), fingerprint }
 }
 
 pub type Fault = trap(u32) | bad_address(u32) | outside_code
@@ -57,7 +62,7 @@ pub type Machine {
 pub Machine is Equal
 
 internal fn Machine.new(program: Program) -> Machine {
-  Machine { code: Frozen.of(program.code), memory: program.memory }
+  Machine { code: program.code, memory: program.memory.value }
 }
 
 pub fn Machine.outcome(self) -> Outcome {
@@ -236,7 +241,7 @@ fn Core.stop(edit self, status: Status) -> Access? {
 // The rest of this file is for proofs. It describes a step by running the code above on a copy.
 
 internal spec fn Machine.is_start_of(self, program: Program) -> Bool {
-  self == Machine { code: Frozen.of(program.code), memory: program.memory }
+  self == Machine { code: program.code, memory: program.memory.value }
 }
 
 internal spec fn Machine.can_run(self, core: CoreId) -> Bool {

@@ -1,7 +1,7 @@
 // Runs a program again from its log. The cores run at new speeds, except that each stretch waits
 // for those with a lower order.
 
-part proofs/replay
+part writer, proofs/replay
 
 import ./machine {
   CoreId, Machine, Outcome, Point, Program, Step, core_count, per_core,
@@ -53,9 +53,10 @@ type Lane {
 type State = running | ended | diverged
 
 // A copy of a replay is a checkpoint, which can be run on from where it was made. Copies share the
-// log.
+// program and the log.
 pub type Replay {
   pub readonly machine: Machine,
+  program: Program,
   log: Frozen<RaceLog>,
   scheduler: Scheduler,
   lanes: [Lane; core_count],
@@ -89,10 +90,15 @@ pub fn Replay.new(program: Program, take log: RaceLog, speeds: Speeds = Speeds {
   }
 
   if log.program_fingerprint != program.fingerprint { fail WrongProgram {} }
+  start(program, Frozen.of(log), speeds)
+}
+
+fn start(program: Program, log: Frozen<RaceLog>, speeds: Speeds) -> Replay fails Diverged {
   lanes = per_core(core => Lane(log.tracks[core]))
   var replay = Replay {
     machine: Machine(program),
-    log: Frozen.of(log),
+    program,
+    log,
     scheduler: Scheduler(speeds),
     lanes,
   }
@@ -100,6 +106,9 @@ pub fn Replay.new(program: Program, take log: RaceLog, speeds: Speeds = Speeds {
   replay.start_turn()
   replay
 }
+
+// This replay as it was before its first step.
+fn Replay.restarted(self) -> Replay fails Diverged { start(@program, @log, @scheduler.speeds) }
 
 // The instruction that `step` would run.
 pub fn Replay.next_point(self) -> Point? {

@@ -18,7 +18,7 @@ pub data Speeds {
 
 pub data Turn { core: CoreId, length: Size }
 
-pub type Scheduler { speeds: Speeds, rng: random.Rng }
+pub type Scheduler { pub readonly speeds: Speeds, rng: random.Rng }
 
 pub fn Scheduler.new(speeds: Speeds) -> Scheduler {
   Scheduler { speeds, rng: random.new(speeds.seed) }

@@ -1,5 +1,5 @@
 // Programs that several test files share.
-import racereplay { Program, assemble }
+import racereplay { Program, RaceLog, Recording, Settings, Speeds, assemble, record }
 import random
 
 pub fn program(source: Str, memory_size: Size = 8) -> Program {
@@ -18,6 +18,51 @@ pub fn racy_counter() -> Program {
       jump_ne r2, r0, again
       halt
     """)
+}
+
+const bank_source: Str = embed "../demo/bank.asm"
+
+pub fn bank() -> Program { program(bank_source, 12) }
+
+// The run in which the demo loses a deposit.
+pub fn failing_bank_run() -> Recording {
+  record(bank(), Settings { speeds: Speeds { seed: 467 }, interrupt_period: 1000 })
+}
+
+// Core 0 stores to word 0 twice, and then fails to swap it. Core 1 waits for that, adds to the
+// word, and faults on an address.
+pub fn handover() -> Program {
+  code = assemble("""
+      core r1
+      jump_ne r1, r0, others
+      move r2, 5
+      store r2, 0
+      store r2, 0
+      compare_swap r3, r1, 0
+      store r2, 1
+    done:
+      halt
+    others:
+      move r2, 1
+      jump_ne r1, r2, done
+    wait:
+      load r3, 1
+      jump_eq r3, r0, wait
+      fetch_add r4, r2, 0
+      load r5, 9
+    """)
+
+  Program(code, [7, 0, 0])
+}
+
+// Speeds at which core 1 doesn't wait for millions of instructions.
+pub data MildSpeeds { seed: Int, rates: [Mild; 4], longest_burst: Mild }
+pub type Mild = u16 where 1 <= it <= 20
+
+pub fn handover_log(mild: MildSpeeds) -> RaceLog {
+  MildSpeeds { seed, rates, longest_burst } = mild
+  speeds = Speeds { seed, rates: [rates[0], rates[1], rates[2], rates[3]], longest_burst }
+  record(handover(), Settings { speeds }).log
 }
 
 // An endless loop of random instructions. Its addresses and branches depend on what it loads, so

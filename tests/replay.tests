@@ -1,22 +1,10 @@
 import racereplay {
-  BankCount, Diverged, Period, Point, Program, RaceLog, Recording, Replay, Settings, Speeds, Step,
-  WrongProgram, assemble, core_count, record, record_watching,
+  BankCount, Diverged, Period, Point, Program, RaceLog, Replay, Settings, Speeds, Step,
+  WrongProgram, assemble, core_count, record,
 }
 import crc
 import ./programs { program, racy_counter, random_program }
-
-// The plain way to record a run, which the log is compared with: keep every step.
-fn full_trace(code: Program, settings: Settings) -> (Recording, List<Step>) {
-  var steps = List<Step>()
-  recording = record_watching(code, settings, step => steps.push(step))
-  (recording, steps)
-}
-
-fn remaining_steps(edit replay: Replay) -> List<Step> {
-  var steps = List<Step>()
-  while replay.step() is some(step) { steps.push(step) }
-  steps
-}
+import ./traces { full_trace, remaining_steps }
 
 fn by_core(steps: [Step]) -> List<List<Step>> {
   List.filled_by(core_count, core => steps.filter(step => step.point.core == core))

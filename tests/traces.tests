@@ -1,0 +1,25 @@
+// Helpers that several test files share.
+import crc
+import racereplay { Program, RaceLog, Recording, Replay, Settings, Step, record_watching }
+
+// The plain way to record a run, which the log is compared with: keep every step.
+pub fn full_trace(code: Program, settings: Settings) -> (Recording, List<Step>) {
+  var steps = List<Step>()
+  recording = record_watching(code, settings, step => steps.push(step))
+  (recording, steps)
+}
+
+pub fn remaining_steps(edit replay: Replay) -> List<Step> {
+  var steps = List<Step>()
+  while replay.step() is some(step) { steps.push(step) }
+  steps
+}
+
+// A log that only diverges at its very end: its final hash is changed, and its CRC is mended.
+pub fn with_wrong_hash(log: RaceLog) -> RaceLog {
+  var bytes = log.to_bytes()
+  bytes.truncate(bytes.size - 4)
+  bytes[13] ^= 1
+  bytes.put_le32(crc.crc32(0, bytes))
+  RaceLog.from_bytes(bytes)
+}
