@@ -53,6 +53,7 @@ pub type Positive = gamma.Positive
 pub type Replay = replay.Replay
 pub type WrongProgram = replay.WrongProgram
 pub type BadPoint = replay.BadPoint
+pub type BadRewind = replay.BadRewind
 pub type BadQuestion = replay.BadQuestion
 pub type Diverged = replay.Diverged
 

@@ -1,7 +1,7 @@
 // Runs a program again from its log. The cores run at new speeds, except that each stretch waits
 // for those with a lower order.
 
-part writer, proofs/replay
+part rewind, writer, proofs/replay
 
 import ./machine {
   CoreId, Machine, Outcome, Point, Program, Step, core_count, per_core,
@@ -53,7 +53,7 @@ type Lane {
 type State = running | ended | diverged
 
 // A copy of a replay is a checkpoint, which can be run on from where it was made. Copies share the
-// program and the log.
+// program, the log and the history.
 pub type Replay {
   pub readonly machine: Machine,
   program: Program,
@@ -64,6 +64,9 @@ pub type Replay {
 
   // What's left of the current turn, which never runs past the end of a stretch.
   turn: Turn = Turn { core: 0, length: 0 },
+
+  // This is none until the first move back.
+  history: History? = none,
 }
   claim every pub method {
     if (old self).keeps_to_log() { @keeps_to_log() and @log == old @log }

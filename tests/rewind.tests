@@ -1,0 +1,152 @@
+import racereplay {
+  BadRewind, Diverged, Machine, Period, Point, Program, Replay, Settings, Speeds, Step, record,
+}
+import ./programs {
+  MildSpeeds, bank, failing_bank_run, handover, handover_log, racy_counter, random_program,
+}
+import ./traces { remaining_steps, with_wrong_hash }
+
+fn bank_replay() -> Replay {
+  speeds = each(Speeds { rates: [100, 1, 1, 1] }, Speeds { seed: 7, rates: [1, 1, 9, 100] })
+  Replay(bank(), failing_bank_run().log, speeds)
+}
+
+test "going back undoes an interrupt, which then comes again" {
+  var replay = bank_replay()
+  point = Point { core: 2, index: 4021 }
+  _ = replay.finish()
+  replay.run_back_to(point)
+  core = replay.machine.cores[2]
+  expect core.pc == 7 and core.interrupts_enabled
+  expect replay.machine.memory[6] == 1003 and replay.machine.memory[10] == 1
+  expect replay.run_back_to(point) fails BadRewind.not_run_yet
+
+  expect replay.step() is some(step)
+    and step.point == point
+    and step.access?.stored == 1004
+    and step.is_interrupted
+}
+
+test "going back undoes an atomic instruction" (before: MildSpeeds, after: Speeds) {
+  log = handover_log(before)
+  fetch_add = Point { core: 1, index: log.instruction_count(1) - 2 }
+  var replay = Replay(handover(), log, after)
+  expect replay.finish() == :faulted(Point { core: 1, index: fetch_add.index + 1 }, :bad_address(9))
+  expect replay.machine.memory[0] == 6
+  replay.run_back_to(fetch_add)
+  expect replay.machine.memory[0] == 5 and replay.machine.cores[1].registers[4] == 0
+}
+
+test "a point that hasn't run is refused, and the replay stays where it is" {
+  var replay = Replay(racy_counter(), record(racy_counter()).log)
+  replay.run_to(Point { core: 1, index: 20 })
+  before = copy replay
+  expect replay.run_back_to(Point { core: 1, index: each(20, 51) }) fails BadRewind.not_run_yet
+  expect replay.run_back_to(Point { core: 1, index: 52 }) fails BadRewind.not_in_log
+  expect replay.machine == before.machine and replay.next_point() == before.next_point()
+}
+
+test "a replay goes back until it diverges, and not after" {
+  var replay = Replay(racy_counter(), with_wrong_hash(record(racy_counter()).log))
+  point = Point { core: 1, index: 3 }
+  if each(false, true) {
+    replay.run_to(Point { core: 1, index: 20 })
+    replay.run_back_to(point)
+    expect replay.next_point() == point
+  }
+
+  expect replay.finish() fails Diverged {}
+  expect replay.run_back_to(point) fails Diverged {}
+  expect replay.run_back_to(Point { core: 1, index: 52 }) fails Diverged {}
+  expect replay.step() fails Diverged {}
+}
+
+// The plain way to go back, which a replay is compared with: keep every step and every machine of
+// one that only goes forward.
+type Film { steps: List<Step>, machines: List<Machine> }
+
+fn Film.new(take replay: Replay) -> Film {
+  var film = Film { steps: [], machines: [replay.machine] }
+  while replay.step() is some(step) {
+    film.steps.push(step)
+    film.machines.push(replay.machine)
+  }
+
+  film
+}
+
+// A move's number picks one of the run's steps.
+type Move = step | finish | run_to(u8) | run_back_to(u8)
+
+// Makes a move, checks its answer, and returns how many steps should have run after it.
+fn Film.check_move(self, edit replay: Replay, time: Int, move: Move) -> Int {
+  match move {
+    :step => {
+      expect replay.step() == @steps.get(time)
+      min(time + 1, @steps.size)
+    }
+    :finish => {
+      expect replay.finish() == @machines[@steps.size].outcome()
+      @steps.size
+    }
+    :run_to(number) => {
+      target = number % @steps.size
+      if target >= time {
+        replay.run_to(@steps[target].point)
+      } else {
+        expect replay.run_to(@steps[target].point) fails :already_passed
+      }
+
+      max(time, target)
+    }
+    :run_back_to(number) => {
+      target = number % @steps.size
+      if target < time {
+        replay.run_back_to(@steps[target].point)
+      } else {
+        expect replay.run_back_to(@steps[target].point) fails :not_run_yet
+      }
+
+      min(time, target)
+    }
+  }
+}
+
+fn expect_same_run(code: Program, settings: Settings, speeds: Speeds, moves: [Move]) {
+  recording = record(code, settings)
+  var replay = Replay(code, recording.log, speeds), time = 0
+  film = Film(replay)
+  for move in moves {
+    time = film.check_move(edit replay, time, move)
+    expect replay.machine == film.machines[time]
+    expect replay.next_point() == film.steps.get(time)?.point
+  }
+
+  expect remaining_steps(edit replay) == film.steps[time..]
+  expect replay.machine == recording.machine
+}
+
+test "no mix of moves changes a machine, a step, their order or the end" (
+  seed: Int,
+  speeds: Speeds,
+  interrupt_period: Period?,
+  moves: List<Move>,
+) {
+  settings = Settings { speeds: Speeds { seed }, interrupt_period, instruction_limit: 256 }
+  expect_same_run(random_program(seed), settings, speeds, moves)
+}
+
+test "a replay goes back to every instruction, from the end or from the next one" {
+  code = each(racy_counter(), random_program(3), random_program(4))
+  settings = Settings { interrupt_period: 10, instruction_limit: 256 }
+  var moves = List<Move>()
+  for number in 0..256 {
+    back = Move.run_back_to(u8(number))
+    moves.extend([:finish, back, :step, back])
+  }
+
+  expect_same_run(code, settings, Speeds { seed: 5, rates: [1, 8, 2, 40] }, moves)
+}
+
+expect "{BadRewind.not_in_log}" == "the recorded run has no such instruction"
+expect "{BadRewind.not_run_yet}" == "the replay hasn't run that instruction yet"
