@@ -161,13 +161,31 @@ internal fn Machine.interrupt(edit self, id: CoreId) {
   core.interrupts_enabled = false
 }
 
+// All that a core's next instruction and its interrupt could change, as it is before them.
+internal type Backup { id: CoreId, core: Core, load_hash: u64, address: u32, word: u32? }
+
+internal fn Machine.back_up(self, id: CoreId) -> Backup {
+  core = @cores[id]
+
+  // This needn't be an address, since saving a word that doesn't change does no harm.
+  address = if @code.get(core.pc) is some(next) { core.operand(next) } else { 0 }
+  Backup { id, core, load_hash: @load_hashes[id], address, word: @memory.get(address) }
+}
+
+// Undoes the latest step, given the backup that was made just before it.
+internal fn Machine.restore(edit self, backup: Backup) {
+  @cores[backup.id] = backup.core
+  @load_hashes[backup.id] = backup.load_hash
+  if backup.word is some(word) { @memory[backup.address] = word }
+}
+
 // The cores' arithmetic is on 32 bits, and wraps.
 inline fn Core.step(edit self, id: CoreId, code: [Instruction], edit memory: [u32]) -> Access? {
   @executed += 1
   current = code.get(@pc) else return @stop(:faulted(:outside_code))
   a = @registers[current.a]
   b = @registers[current.b]
-  x = @registers[current.c] +% current.constant
+  x = @operand(current)
   var next_pc = @pc +% 1
   var access: Access? = none
 
@@ -224,6 +242,10 @@ inline fn Core.step(edit self, id: CoreId, code: [Instruction], edit memory: [u3
 
   @pc = next_pc
   access
+}
+
+inline fn Core.operand(self, current: Instruction) -> u32 {
+  @registers[current.c] +% current.constant
 }
 
 // Register 0 ignores writes. Clearing it again is cheaper than a branch.

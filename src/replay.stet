@@ -4,7 +4,7 @@
 part rewind, writer, proofs/replay
 
 import ./machine {
-  CoreId, Machine, Outcome, Point, Program, Step, core_count, per_core,
+  Backup, CoreId, Machine, Outcome, Point, Program, Step, core_count, per_core,
   step_changes_what_it_reports,
 }
 import ./race_log { RaceLog }

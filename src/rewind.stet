@@ -6,6 +6,9 @@ part of replay
 // Each checkpoint holds a copy of the memory. With fewer, going back would run further.
 const max_checkpoints = 48
 
+// How many steps back one run from a checkpoint prepares for.
+const undo_count = 1024
+
 pub type BadRewind = not_in_log | not_run_yet
 
 pub BadRewind is Shown {
@@ -21,6 +24,27 @@ pub BadRewind is Shown {
 type History {
   // These are in order, from the start of the run to near its end. They have no history themselves.
   checkpoints: Frozen<List<Replay>>,
+
+  // These undo consecutive steps, the first of which came after `undos_from` others.
+  undos: Frozen<List<Undo>> = Frozen.of([]),
+  undos_from: Int = 0,
+}
+
+// A step, and the parts of a replay that it changed, as they were before it.
+type Undo { step: Step, backup: Backup, scheduler: Scheduler, lane: Lane, turn: Turn }
+
+// Undoes the last step and returns it, or returns none at the start.
+pub fn Replay.step_back(edit self) -> Step? fails Diverged {
+  if @state is :diverged { fail Diverged {} }
+  now = @elapsed()
+  if now == 0 { return none }
+
+  var history = @history else @new_history()
+  if not (0 < now - history.undos_from <= history.undos.size) { history.prepare_undos_to(now) }
+  undo = history.undos[now - 1 - history.undos_from]
+  @history = history
+  @undo(undo)
+  undo.step
 }
 
 // Goes back to just before an instruction that has run.
@@ -58,6 +82,33 @@ fn Replay.new_history(self) -> History fails Diverged {
 fn History.last_where(self, is_early_enough: fn(Replay) -> Bool) -> Replay {
   @checkpoints.last_where(is_early_enough) else panic("the first checkpoint is the start")
 }
+
+fn History.prepare_undos_to(edit self, end: Int) fails Diverged {
+  from = max(0, end - undo_count)
+  var scout = @last_where(earlier => earlier.elapsed() <= from), undos = List<Undo>()
+  scout.skip(from - scout.elapsed())
+  for _ in from..end { undos.push(scout.step_with_undo()) }
+  @undos = Frozen.of(undos)
+  @undos_from = from
+}
+
+fn Replay.step_with_undo(edit self) -> Undo fails Diverged {
+  backup = @machine.back_up(@turn.core)
+  (scheduler, lane, turn) = (@scheduler, @lanes[@turn.core], @turn)
+  step = @step() else panic("this step has been run before")
+  Undo { step, backup, scheduler, lane, turn }
+}
+
+fn Replay.undo(edit self, undo: Undo) {
+  @machine.restore(undo.backup)
+  @scheduler = undo.scheduler
+  @lanes[undo.turn.core] = undo.lane
+  @turn = undo.turn
+  @state = :running
+}
+
+// How many steps have run.
+fn Replay.elapsed(self) -> Int { @machine.cores.sum(core => core.executed) }
 
 fn Replay.skip(edit self, count: Int) fails Diverged {
   for _ in 0..count { _ = @step() }

@@ -2,9 +2,9 @@ import racereplay {
   BadRewind, Diverged, Machine, Period, Point, Program, Replay, Settings, Speeds, Step, record,
 }
 import ./programs {
-  MildSpeeds, bank, failing_bank_run, handover, handover_log, racy_counter, random_program,
+  MildSpeeds, bank, failing_bank_run, handover, handover_log, program, racy_counter, random_program,
 }
-import ./traces { remaining_steps, with_wrong_hash }
+import ./traces { earlier_steps, remaining_steps, with_wrong_hash }
 
 fn bank_replay() -> Replay {
   speeds = each(Speeds { rates: [100, 1, 1, 1] }, Speeds { seed: 7, rates: [1, 1, 9, 100] })
@@ -37,6 +37,36 @@ test "going back undoes an atomic instruction" (before: MildSpeeds, after: Speed
   expect replay.machine.memory[0] == 5 and replay.machine.cores[1].registers[4] == 0
 }
 
+test "a copy steps back past where it was made, and the original doesn't move" {
+  var replay = bank_replay()
+  start = replay.machine
+  expect replay.step_back() is none and replay.machine == start
+  steps = List.filled_by(100, _ => replay.step() else panic("the run is longer"))
+  (stopped, next) = (replay.machine, replay.next_point())
+
+  var other = copy replay
+  expect earlier_steps(edit other) == steps and other.machine == start
+  expect replay.machine == stopped and replay.next_point() == next
+  expect other.finish() == replay.finish()
+  expect other.machine == failing_bank_run().machine and replay.machine == other.machine
+}
+
+test "copies that share a history still move apart" {
+  var replay = bank_replay()
+  steps = remaining_steps(edit replay)
+  expect replay.step_back() == steps.last()
+  var other = copy replay
+  other.run_back_to(steps[5000].point)
+  expect other.step_back() == steps[4999]
+  expect replay.step_back() == steps[steps.size - 2]
+  expect remaining_steps(edit other) == steps[4999..]
+}
+
+test "a run of no instructions has nothing to undo" {
+  var replay = Replay(racy_counter(), record(racy_counter(), Settings { instruction_limit: 0 }).log)
+  expect replay.step_back() is none and replay.finish() == :unfinished
+}
+
 test "a point that hasn't run is refused, and the replay stays where it is" {
   var replay = Replay(racy_counter(), record(racy_counter()).log)
   replay.run_to(Point { core: 1, index: 20 })
@@ -52,10 +82,11 @@ test "a replay goes back until it diverges, and not after" {
   if each(false, true) {
     replay.run_to(Point { core: 1, index: 20 })
     replay.run_back_to(point)
-    expect replay.next_point() == point
+    expect replay.next_point() == point and replay.step_back() is not none
   }
 
   expect replay.finish() fails Diverged {}
+  expect replay.step_back() fails Diverged {}
   expect replay.run_back_to(point) fails Diverged {}
   expect replay.run_back_to(Point { core: 1, index: 52 }) fails Diverged {}
   expect replay.step() fails Diverged {}
@@ -76,7 +107,7 @@ fn Film.new(take replay: Replay) -> Film {
 }
 
 // A move's number picks one of the run's steps.
-type Move = step | finish | run_to(u8) | run_back_to(u8)
+type Move = step | finish | run_to(u8) | step_back | run_back_to(u8)
 
 // Makes a move, checks its answer, and returns how many steps should have run after it.
 fn Film.check_move(self, edit replay: Replay, time: Int, move: Move) -> Int {
@@ -98,6 +129,10 @@ fn Film.check_move(self, edit replay: Replay, time: Int, move: Move) -> Int {
       }
 
       max(time, target)
+    }
+    :step_back => {
+      expect replay.step_back() == @steps[..time].last()
+      max(time - 1, 0)
     }
     :run_back_to(number) => {
       target = number % @steps.size
@@ -146,6 +181,18 @@ test "a replay goes back to every instruction, from the end or from the next one
   }
 
   expect_same_run(code, settings, Speeds { seed: 5, rates: [1, 8, 2, 40] }, moves)
+}
+
+test "stepping back undoes each kind of ending, even with no code or no memory" {
+  code = program(each("", "halt", "trap 1", "load r1, 0", "store r1, 0", "jump 9"), each(0, 1))
+  expect_same_run(code, Settings {}, Speeds {}, [:finish] + List.filled(9, Move.step_back))
+}
+
+// This is long enough to need several lots of undos, which start between checkpoints.
+test "a long run steps back through every machine that it had" {
+  settings = Settings { interrupt_period: 10, instruction_limit: 2500 }
+  moves = [:finish] + List.filled(2501, Move.step_back)
+  expect_same_run(each(bank(), random_program(4)), settings, Speeds { seed: 5 }, moves)
 }
 
 expect "{BadRewind.not_in_log}" == "the recorded run has no such instruction"

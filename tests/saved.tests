@@ -2,6 +2,7 @@
 // these from replaying, it needs a new version of the format.
 import codec
 import racereplay { Point, Program, RaceLog, Replay, Settings, Speeds, assemble, record }
+import ./traces { earlier_steps, remaining_steps }
 
 fn saved_program() -> Program {
   code = assemble("""
@@ -46,6 +47,16 @@ test "a log that an earlier release saved still replays, and is saved again unch
   expect replay.finish() == :faulted(Point { core: 3, index: 38 }, :trap(21))
   expect replay.machine.memory == [21, 26]
   expect log.to_bytes() == saved
+}
+
+test "a log that an earlier release saved steps back to its start, and replays the same again" {
+  log = RaceLog.from_bytes(bytes_of(each(version_1_log, version_2_log)))
+  var replay = Replay(saved_program(), log, Speeds { rates: [1, 30, 2, 9] })
+  start = replay.machine
+  steps = remaining_steps(edit replay)
+  end = replay.machine
+  expect earlier_steps(edit replay) == steps and replay.machine == start
+  expect remaining_steps(edit replay) == steps and replay.machine == end
 }
 
 test "a new log is saved in version 2" {

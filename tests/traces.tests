@@ -15,6 +15,13 @@ pub fn remaining_steps(edit replay: Replay) -> List<Step> {
   steps
 }
 
+// Steps back to the start, and returns those steps in the order that they'd been run.
+pub fn earlier_steps(edit replay: Replay) -> List<Step> {
+  var steps = List<Step>()
+  while replay.step_back() is some(step) { steps.push(step) }
+  steps.reversed()
+}
+
 // A log that only diverges at its very end: its final hash is changed, and its CRC is mended.
 pub fn with_wrong_hash(log: RaceLog) -> RaceLog {
   var bytes = log.to_bytes()
