@@ -53,7 +53,43 @@ pub fn Replay.run_back_to(edit self, point: Point) fails BadRewind | Diverged {
   if point.index >= @log.instruction_count(point.core) { fail BadRewind.not_in_log }
   if point.index >= @machine.cores[point.core].executed { fail BadRewind.not_run_yet }
 
+  @return_to(point, @history else @new_history())
+}
+
+// Stops just before the latest step that has run and passes a test, and returns it. If none does,
+// the replay stays where it is. The test isn't asked about the steps in order.
+pub fn Replay.search_back(edit self, matches: fn(Step) -> Bool) -> Step? fails Diverged {
+  if @state is :diverged { fail Diverged {} }
+  var end = @elapsed()
+  if end == 0 { return none }
+
   history = @history else @new_history()
+  @history = history
+  while end > 0 {
+    var scout = history.last_where(earlier => earlier.elapsed() < end)
+    from = scout.elapsed()
+    if scout.last_match(end - from, matches) is some(step) {
+      @return_to(step.point, history)
+      return step
+    }
+
+    end = from
+  }
+
+  none
+}
+
+// Runs some steps, and returns the last that passes a test.
+fn Replay.last_match(edit self, count: Int, matches: fn(Step) -> Bool) -> Step? fails Diverged {
+  var found: Step? = none
+  for _ in 0..count {
+    if @step() is some(step) and matches(step) { found = step }
+  }
+
+  found
+}
+
+fn Replay.return_to(edit self, point: Point, history: History) fails Diverged {
   var scout =
     history.last_where(earlier => earlier.machine.cores[point.core].executed <= point.index)
   scout.run_to(point) catch BadPoint(_) { panic("the point is in the log, after the checkpoint") }

@@ -1,5 +1,6 @@
 import racereplay {
-  BadRewind, Diverged, Machine, Period, Point, Program, Replay, Settings, Speeds, Step, record,
+  Access, BadRewind, CoreId, Diverged, Machine, Period, Point, Program, Replay, Settings, Speeds,
+  Step, record,
 }
 import ./programs {
   MildSpeeds, bank, failing_bank_run, handover, handover_log, program, racy_counter, random_program,
@@ -9,6 +10,38 @@ import ./traces { earlier_steps, remaining_steps, with_wrong_hash }
 fn bank_replay() -> Replay {
   speeds = each(Speeds { rates: [100, 1, 1, 1] }, Speeds { seed: 7, rates: [1, 1, 9, 100] })
   Replay(bank(), failing_bank_run().log, speeds)
+}
+
+test "a replay goes back from its fault to the load before it, and on to the same end" {
+  var replay = bank_replay()
+  trap = Point { core: 2, index: 4222 }
+  _ = replay.finish()
+  expect replay.step_back() == Step { point: trap, pc: 22, access: none }
+  core = replay.machine.cores[2]
+  expect replay.machine.outcome() == :unfinished
+  expect core.status == :running and core.registers[6] == 2850
+
+  expect replay.search_back(step => step.point.core == 2 and step.access?.loaded is not none)
+      is some(load)
+    and load.point == Point { core: 2, index: 4219 }
+    and load.access == Access { address: 1, loaded: 2850 }
+
+  expect replay.finish() == :faulted(trap, :trap(2850))
+  expect replay.machine == failing_bank_run().machine
+}
+
+test "a search that finds nothing has asked about just the steps that have run" {
+  var replay = bank_replay(), asked = Set<(Int, Int)>()
+  steps = List.filled_by(each(0, 100, 1000), _ => replay.step() else panic("the run is longer"))
+  (stopped, next) = (replay.machine, replay.next_point())
+  found = replay.search_back(step => {
+    _ = asked.add((step.point.core, step.point.index))
+    false
+  })
+
+  expect found is none and replay.machine == stopped and replay.next_point() == next
+  expect asked.size == steps.size
+  expect steps.all(step => asked.has((step.point.core, step.point.index)))
 }
 
 test "going back undoes an interrupt, which then comes again" {
@@ -87,6 +120,7 @@ test "a replay goes back until it diverges, and not after" {
 
   expect replay.finish() fails Diverged {}
   expect replay.step_back() fails Diverged {}
+  expect replay.search_back(_ => true) fails Diverged {}
   expect replay.run_back_to(point) fails Diverged {}
   expect replay.run_back_to(Point { core: 1, index: 52 }) fails Diverged {}
   expect replay.step() fails Diverged {}
@@ -106,8 +140,21 @@ fn Film.new(take replay: Replay) -> Film {
   film
 }
 
+type Wanted = anything | nothing | store | interrupt | by_core(CoreId) | at_index(u8)
+
+fn Wanted.matches(self, step: Step) -> Bool {
+  match self {
+    :anything => true
+    :nothing => false
+    :store => step.access?.stored is not none
+    :interrupt => step.is_interrupted
+    :by_core(core) => step.point.core == core
+    :at_index(index) => step.point.index == index
+  }
+}
+
 // A move's number picks one of the run's steps.
-type Move = step | finish | run_to(u8) | step_back | run_back_to(u8)
+type Move = step | finish | run_to(u8) | step_back | run_back_to(u8) | search_back(Wanted)
 
 // Makes a move, checks its answer, and returns how many steps should have run after it.
 fn Film.check_move(self, edit replay: Replay, time: Int, move: Move) -> Int {
@@ -143,6 +190,11 @@ fn Film.check_move(self, edit replay: Replay, time: Int, move: Move) -> Int {
       }
 
       min(time, target)
+    }
+    :search_back(wanted) => {
+      expect replay.search_back(step => wanted.matches(step))
+        == @steps[..time].last_where(step => wanted.matches(step))
+      @steps[..time].find_last_where(step => wanted.matches(step)) else time
     }
   }
 }
@@ -181,6 +233,13 @@ test "a replay goes back to every instruction, from the end or from the next one
   }
 
   expect_same_run(code, settings, Speeds { seed: 5, rates: [1, 8, 2, 40] }, moves)
+}
+
+test "searching again and again finds each match in turn" {
+  settings = Settings { interrupt_period: 10, instruction_limit: 256 }
+  search = Move.search_back(each(Wanted.anything, :store, :interrupt, :by_core(1)))
+  moves = [:finish] + List.filled(257, search)
+  expect_same_run(each(racy_counter(), bank()), settings, Speeds { seed: 5 }, moves)
 }
 
 test "stepping back undoes each kind of ending, even with no code or no memory" {
