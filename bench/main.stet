@@ -51,10 +51,10 @@ const one_lock = """
     jump again
   """
 
-table Workload   | source: Str {
-  mostly_private | mostly_private
-  scattered      | scattered
-  one_lock       | one_lock
+pub table Workload | source: Str {
+  mostly_private   | mostly_private
+  scattered        | scattered
+  one_lock         | one_lock
 }
 
 type Measurement { log_bytes: Size, trace_bytes: Int, record_time: Duration, replay_time: Duration }

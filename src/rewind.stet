@@ -4,7 +4,7 @@
 part of replay
 
 // Each checkpoint holds a copy of the memory. With fewer, going back would run further.
-const max_checkpoints = 48
+const max_checkpoints = 32
 
 // How many steps back one run from a checkpoint prepares for.
 const undo_count = 1024
@@ -99,16 +99,16 @@ fn Replay.return_to(edit self, point: Point, history: History) fails Diverged {
 // Covers the whole run and not just the part so far, since a replay doesn't make checkpoints as it
 // goes forward.
 fn Replay.new_history(self) -> History fails Diverged {
-  total = per_core(core => @log.instruction_count(core)).sum()
+  total = @log.tracks.sum(logged => logged.instruction_count + logged.bit_count())
 
   // A short run on a large memory is quicker to repeat than to copy many times.
-  spacing = max(total.ceil_div(max_checkpoints), @machine.memory.size)
-  var scout = @restarted(), checkpoints = List<Replay>()
+  spacing = max(total / max_checkpoints + 1, @machine.memory.size)
+  var scout = @restarted(), checkpoints: List<Replay> = [copy scout]
   while scout.state is :running {
-    checkpoints.push(copy scout)
+    if scout.effort() >= checkpoints.size * spacing { checkpoints.push(copy scout) }
 
     // If the log diverges further on, the replay will fail when it gets there itself.
-    scout.skip(spacing) catch Diverged(_) { break }
+    scout.skip(spacing / 100 + 1) catch Diverged(_) { break }
   }
 
   History { checkpoints: Frozen.of(checkpoints) }
@@ -145,6 +145,10 @@ fn Replay.undo(edit self, undo: Undo) {
 
 // How many steps have run.
 fn Replay.elapsed(self) -> Int { @machine.cores.sum(core => core.executed) }
+
+// Roughly how long those steps took. Where cores contend, following the log takes several times as
+// long as running the instructions, and each of its bits costs about as much as one of them.
+fn Replay.effort(self) -> Int { @elapsed() + @lanes.sum(lane => lane.reader.bits_read()) }
 
 fn Replay.skip(edit self, count: Int) fails Diverged {
   for _ in 0..count { _ = @step() }

@@ -145,6 +145,8 @@ pub type Reader {
 
 pub fn Reader.new() -> Reader { Reader {} }
 
+pub fn Reader.bits_read(self) -> Int { @stretch_position + @interrupt_position }
+
 pub fn Reader.next_stretch(edit self, track: Track) -> Stretch? {
   spec before = (old self).stretches_left(track)
   claim result == before.first()
@@ -169,6 +171,8 @@ pub fn Reader.next_interrupt(edit self, track: Track) -> Size? {
   @last_interrupt += try gamma.read(track.packed_interrupts, edit @interrupt_position)
   @last_interrupt
 }
+
+pub fn Track.bit_count(self) -> Int { 8 * (@packed_stretches.size + @packed_interrupts.size) }
 
 pub fn Track.stretches(self) -> List<Stretch> {
   claim result == @all_stretches()
