@@ -1,8 +1,8 @@
 // Keeps many checkpoints of a replay that has a long log and a long program, but only one word of
 // memory. Neither the log nor the code ever changes, so a checkpoint shouldn't pay for them.
 
-import io
 import racereplay { Point, Program, Replay, Settings, Speeds, assemble, record }
+import ./support/memory { resident_bytes, skip_unmeasured }
 
 const checkpoint_count = 100
 
@@ -12,10 +12,7 @@ fn main() -> u8 {
   log = record(program, settings).log
   log_bytes = log.to_bytes().size
   var replay = Replay(program, log), checkpoints = List<Replay>()
-  before = resident_bytes() else {
-    io.save("{Env.get("SKIP_FILE") else panic("stet names it")}", "there's no /proc to measure by")
-    return 0
-  }
+  before = resident_bytes() else return skip_unmeasured()
 
   for index in 0..checkpoint_count {
     replay.run_to(Point { core: 0, index: 1000 * index })
@@ -26,10 +23,4 @@ fn main() -> u8 {
   each_bytes = (after - before) / checkpoints.size
   Console.print("the log takes {log_bytes} bytes, and each checkpoint {each_bytes}")
   if each_bytes < log_bytes / 10 { 0 } else { 1 }
-}
-
-fn resident_bytes() -> Int? {
-  status = io.read("/proc/self/status") catch io.Error { reason: :missing, .. } { return none }
-  line = try status.utf8_lossy().lines().first_where(line => line.starts_with("VmRSS:"))
-  1024 * try (try line.words().get(1)).to_int()
 }

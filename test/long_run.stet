@@ -1,0 +1,62 @@
+// Works backwards through 200 million instructions on a million words, and measures the memory that
+// it takes. slow/going_back.stet measures the time.
+
+import racereplay { Point, Program, Replay, Settings, Speeds, assemble, record }
+import ../bench/main as bench { Workload }
+import ./support/memory { peak_bytes, resident_bytes, skip_unmeasured }
+
+const word_count = 1 << 20
+const memory_bytes = 4 * word_count
+
+fn main() -> u8 {
+  program = Program(assemble(Workload.scattered.source), List.filled_by(word_count, i => u32(i)))
+  recording = record(program, Settings { instruction_limit: 200_000_000 })
+  at_first = resident_bytes() else return skip_unmeasured()
+
+  // Each of these has one memory, and shares the program's starting one.
+  var replays = List.filled_by(10, seed => Replay(program, recording.log, Speeds { seed }))
+  new_bytes = (resident() - at_first) / replays.size
+  check(new_bytes < memory_bytes * 3 / 2, "a new replay takes {new_bytes} bytes")
+
+  before = resident()
+  var replay = copy replays[0]
+  middle = Point { core: 1, index: 3_000_000 }
+  replay.run_to(middle)
+  stopped = replay.machine
+  _ = replay.finish()
+  forward_bytes = resident() - before
+  check(forward_bytes < memory_bytes * 3, "going forward takes {forward_bytes} bytes")
+
+  for _ in 0..1000 { _ = replay.step_back() }
+  replay.run_back_to(middle)
+  check(replay.machine == stopped, "it goes back to the machine that it had")
+
+  load = replay.search_back(step => step.access?.loaded is not none) else panic("it has loads")
+
+  // A word that nothing has stored to still holds its own address.
+  expected = replay.writer_for(load.point)?.access?.stored else load.access?.address
+  check(load.access?.loaded == expected, "a load has the value that its writer stored")
+
+  // Copies share its history, so they cost no more than the new replays that they replace.
+  for edit other in replays {
+    other = copy replay
+    _ = other.step_back()
+  }
+
+  _ = replay.finish()
+  check(replay.machine == recording.machine, "it goes on to the recorded end")
+
+  more_bytes = (peak_bytes() else panic("it could be read before")) - before
+  check(
+    more_bytes < 300_000_000,
+    "going back, with {replays.size} copies, takes {more_bytes} bytes",
+  )
+  0
+}
+
+fn resident() -> Int { resident_bytes() else panic("it could be read before") }
+
+fn check(holds: Bool, what: Str) {
+  Console.print(what)
+  if not holds { panic("that last check failed") }
+}
