@@ -9,12 +9,10 @@ test "the demo finds the lost deposit, and each replay shows it" {
   expect printed.contains("takes 83 bytes")
 
   ending = """
-      core 2, instruction 4212: loads 1800
-      core 3, instruction 4618: loads 1800
-      core 3, instruction 4620: stores 2950
-      core 2, instruction 4214: stores 2850
-      core 2, instruction 4219: loads 2850
-      core 2 is stopped at pc 22, with r6 = 2850
+      2:4222 traps at pc 22, with r6 = 2850
+      2:4219 loaded 2850 from word 1
+      2:4214 stored 2850, after 2:4212 loaded 1800
+      But in between, 3:4620 stored 2950. That deposit was lost.
     """
 
   expect printed.count(ending) == 2
