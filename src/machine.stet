@@ -174,6 +174,10 @@ internal fn Machine.back_up(self, id: CoreId) -> Backup {
 
 // Undoes the latest step, given the backup that was made just before it.
 internal fn Machine.restore(edit self, backup: Backup) {
+  claim every earlier: Machine {
+    if (old self).differs_within(earlier, backup) { self == earlier }
+  }
+
   @cores[backup.id] = backup.core
   @load_hashes[backup.id] = backup.load_hash
   if backup.word is some(word) { @memory[backup.address] = word }
@@ -339,4 +343,27 @@ internal spec fn Machine.differs_by(self, before: Machine, step: Step) -> Bool {
     and every other: CoreId { other == core or @has_same_core(before, other) }
     and before.cores[core].executed == step.point.index
     and @cores[core].executed == step.point.index + 1
+}
+
+// Whether a backup of `before` has all that's changed since.
+internal spec fn Machine.differs_within(self, before: Machine, backup: Backup) -> Bool {
+  backup.core == before.cores[backup.id]
+    and backup.load_hash == before.load_hashes[backup.id]
+    and backup.word == before.memory.get(backup.address)
+    and @has_same_program(before)
+    and every other: CoreId { other == backup.id or @has_same_core(before, other) }
+    and every address, word in before.memory {
+      address == backup.address or @memory[address] == word
+    }
+}
+
+internal proof fn backup_covers_step(machine: Machine, step: Step) {
+  spec backup = machine.back_up(step.point.core)
+
+  require machine.allows(step)
+
+  claim machine.after(step).differs_within(machine, backup)
+
+  step_changes_what_it_reports(machine, step)
+  prove if step.access is some(access) { access.address == backup.address }
 }

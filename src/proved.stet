@@ -5,8 +5,8 @@ import ./machine { Access, CoreId, Point, Program, Step }
 import ./race_log { RaceLog }
 import ./recorder { Recorder }
 import ./recording { Settings, record }
-import ./replay { Replay }
-import ./run { end_has_run, has_run, points_are_in_order }
+import ./replay { Replay, course_keeps_to_log, point_has_one_time, step_keeps_course }
+import ./run { Run, end_has_run, has_run, points_are_in_order }
 import ./scheduler { Speeds }
 
 // Any recording, once it's saved and read back, replays at any speeds with just the recorded steps.
@@ -80,6 +80,126 @@ pub fn replay_stops_at_a_watchpoint(
   _ = replay.finish()
   spec is_recorded = if found is some(step) { run.steps.has(step) }
   proof_only(is_recorded and replay.machine == recording.machine)
+}
+
+// Anything that moves a replay. A number is an address to watch.
+pub type Move =
+  | step
+  | run_to(Point)
+  | run_until(u32)
+  | finish
+  | step_back
+  | run_back_to(Point)
+  | search_back(u32)
+
+// Two replays that start alike, and make any moves, are alike whenever they've come as far or stand
+// before the same instruction. One of them may have only gone forward, and the log may be forged.
+pub fn moves_change_nothing(
+  program: Program,
+  log: RaceLog,
+  speeds: Speeds,
+  moves: [Move],
+  other_moves: [Move],
+) -> ProofOnly<Bool> {
+  claim if succeeds { result }
+
+  var replay = Replay(program, copy log, speeds), other = copy replay
+  make_moves(edit replay, moves)
+  make_moves(edit other, other_moves)
+  spec is_at_same_point =
+    replay.next_point() is not none and replay.next_point() == other.next_point()
+  spec has_come_as_far = replay.elapsed() == other.elapsed()
+  spec are_level =
+    not replay.has_diverged() and not other.has_diverged() and (is_at_same_point or has_come_as_far)
+  proof if are_level and is_at_same_point {
+    point_has_one_time(replay.course(), replay.elapsed(), other.elapsed())
+  }
+
+  spec had_same_machine = replay.machine == other.machine
+
+  proof step_keeps_course(replay)
+  proof step_keeps_course(other)
+  next = replay.step()
+  other_next = other.step()
+  proof_only(if are_level { had_same_machine and next == other_next })
+}
+
+// After any moves, stepping back returns the step that was just taken, and undoes it.
+pub fn step_back_undoes_step(
+  program: Program,
+  log: RaceLog,
+  speeds: Speeds,
+  moves: [Move],
+) -> ProofOnly<Bool> {
+  claim if succeeds { result }
+
+  var replay = Replay(program, copy log, speeds)
+  make_moves(edit replay, moves)
+  spec before = replay
+  proof step_keeps_course(replay)
+  step = replay.step() else return proof_only(true)
+  undone = replay.step_back() catch _ { return proof_only(false) }
+  proof_only(undone == step and replay.machine == before.machine)
+}
+
+// After any moves, a recording's replay names the last step to store to an instruction's word
+// before it in the recorded run. It also still goes on to the recorded end.
+pub fn writer_and_end_are_recorded(
+  program: Program,
+  settings: Settings,
+  speeds: Speeds,
+  moves: [Move],
+  point: Point,
+) -> ProofOnly<Bool> {
+  claim succeeds and result
+
+  (recording, run) = record(program, settings, _ => {})
+  var replay = Replay(program, copy recording.log, speeds)
+  make_moves(edit replay, moves)
+  writer = replay.writer_for(point) catch _ { none }
+  spec is_recorded = every time: Int {
+    if run.has_point_at(point, time) and run.steps[time].access is some(access) {
+      writer == run.last_store(access.address, time)
+    }
+  }
+
+  _ = replay.finish()
+  proof_only(is_recorded and replay.machine == recording.machine)
+}
+
+// Goes on after a move that's refused.
+fn make_moves(edit replay: Replay, moves: [Move]) {
+  claim replay.keeps_course(old replay)
+  claim every run: Run {
+    if (old replay).is_on_course() and (old replay).is_of(run) and (old replay).follows(run) {
+      replay.follows(run)
+    }
+  }
+
+  for move in moves {
+    invariant replay.keeps_course(old replay)
+    invariant every run: Run {
+      if (old replay).is_on_course() and (old replay).is_of(run) and (old replay).follows(run) {
+        replay.follows(run)
+      }
+    }
+
+    proof step_keeps_course(replay)
+    make_move(edit replay, move) catch _ {}
+    proof if replay.is_under_way() { course_keeps_to_log(replay) }
+  }
+}
+
+fn make_move(edit replay: Replay, move: Move) {
+  match move {
+    :step => _ = replay.step()
+    :run_to(point) => replay.run_to(point)
+    :run_until(address) => _ = replay.run_until(step => step.access?.address == address)
+    :finish => _ = replay.finish()
+    :step_back => _ = replay.step_back()
+    :run_back_to(point) => replay.run_back_to(point)
+    :search_back(address) => _ = replay.search_back(step => step.access?.address == address)
+  }
 }
 
 // Anything that a recorder can be told.

@@ -1,16 +1,17 @@
 // Runs a program again from its log. The cores run at new speeds, except that each stretch waits
 // for those with a lower order.
 
-part rewind, writer, proofs/replay
+part rewind, writer, proofs/replay, proofs/rewind
 
 import ./machine {
-  Backup, CoreId, Machine, Outcome, Point, Program, Step, core_count, per_core,
+  Backup, CoreId, Machine, Outcome, Point, Program, Step, backup_covers_step, core_count, per_core,
   step_changes_what_it_reports,
 }
 import ./race_log { RaceLog }
 import ./run {
   Run, conflict, end_has_run, ends_the_same, fault_is_final, has_run, has_step_for,
-  leads_through_start, leads_to, takes_the_same_step,
+  leads_through_start, leads_to, point_names_one_step, points_are_in_order, starts_with_no_store,
+  stores_to, takes_the_same_step, tracks_last_store,
 }
 import ./scheduler { Scheduler, Speeds, Turn }
 import ./track { Track, orders_in }
@@ -68,14 +69,32 @@ pub type Replay {
   // This is none until the first move back.
   history: History? = none,
 }
-  claim every pub method {
+  claim every pub method except [step_back, run_back_to, search_back] {
     if (old self).keeps_to_log() { @keeps_to_log() and @log == old @log }
   }
-  claim every pub method { @still_follows(old self) }
+  claim every pub method except [step_back, run_back_to, search_back] { @still_follows(old self) }
+
+  // This says more than those two (`course_keeps_to_log`). `step` defines the course, so it has the
+  // lemma `step_keeps_course` instead.
+  claim every pub method except [step] { @keeps_course(old self) }
 
 pub fn Replay.new(program: Program, take log: RaceLog, speeds: Speeds = Speeds {}) -> Replay
     fails WrongProgram | Diverged {
   claim (fails WrongProgram(_)) == (log.program_fingerprint != program.fingerprint)
+  claim if succeeds {
+    result.keeps_to_log() and result.machine.is_start_of(program) and result.log == log
+  }
+
+  claim if succeeds { result.is_on_course() and result.elapsed() == 0 }
+  claim every run: Run {
+    if log.is_of(program, run) { succeeds and result.follows(run) and result.is_of(run) }
+  }
+
+  if log.program_fingerprint != program.fingerprint { fail WrongProgram {} }
+  start(program, Frozen.of(log), speeds)
+}
+
+fn start(program: Program, log: Frozen<RaceLog>, speeds: Speeds) -> Replay fails Diverged {
   claim if succeeds {
     result.keeps_to_log() and result.machine.is_start_of(program) and result.log == log
   }
@@ -86,17 +105,12 @@ pub fn Replay.new(program: Program, take log: RaceLog, speeds: Speeds = Speeds {
 
   prove every run: Run {
     if log.is_of(program, run) {
-      is_following(log, Machine(program), run) and may_end(log, Machine(program), run)
+      is_following(log.value, Machine(program), run) and may_end(log.value, Machine(program), run)
     }
   } by {
-    follows_at_start(log, program, run)
+    follows_at_start(log.value, program, run)
   }
 
-  if log.program_fingerprint != program.fingerprint { fail WrongProgram {} }
-  start(program, Frozen.of(log), speeds)
-}
-
-fn start(program: Program, log: Frozen<RaceLog>, speeds: Speeds) -> Replay fails Diverged {
   lanes = per_core(core => Lane(log.tracks[core]))
   var replay = Replay {
     machine: Machine(program),
@@ -124,6 +138,8 @@ pub inline fn Replay.step(edit self) -> Step? fails Diverged {
   claim if (old self).keeps_to_log() { @keeps_to_log() and @log == old @log }
 
   claim if succeeds { result?.point == (old self).next_point() }
+  claim if succeeds and result is none { identical(self, old self) }
+  claim identical(@course(), (old self).course()) and identical(@history, old @history)
 
   // Once it has diverged, every step fails.
   claim fails == (@state is :diverged)
@@ -200,8 +216,9 @@ pub fn Replay.run_to(edit self, point: Point) fails BadPoint | Diverged {
       @keeps_to_log() and @log == old @log and not has_run(@machine, point)
     }
 
-    invariant @still_follows(old self)
+    invariant @still_follows(old self) and @keeps_course(old self)
 
+    proof step_keeps_course(self)
     step = @step()
 
     // So the panic below can't happen.
@@ -221,8 +238,9 @@ pub fn Replay.run_until(edit self, matches: fn(Step) -> Bool) -> Step? fails Div
   }
 
   loop {
-    invariant @still_follows(old self)
+    invariant @still_follows(old self) and @keeps_course(old self)
 
+    proof step_keeps_course(self)
     step = try @step()
     if matches(step) { return step }
   }
@@ -237,7 +255,12 @@ pub fn Replay.finish(edit self) -> Outcome fails Diverged {
     }
   }
 
-  while @step() is not none {}
+  loop {
+    invariant @still_follows(old self) and @keeps_course(old self)
+
+    proof step_keeps_course(self)
+    if @step() is none { break }
+  }
 
   @machine.outcome()
 }
@@ -341,6 +364,9 @@ fn Lane.start_stretch(edit self, logged: Track) {
 internal spec fn Replay.follows(self, run: Run) -> Bool {
   @keeps_to_log() and @state is not :diverged and is_following(@log, @machine, run)
 }
+
+// Whether the log describes a run of the replay's program. That's so wherever the replay stands.
+internal spec fn Replay.is_of(self, run: Run) -> Bool { @log.is_of(@program, run) }
 
 spec fn is_following(log: RaceLog, machine: Machine, run: Run) -> Bool {
   opaque

@@ -35,6 +35,20 @@ type Undo { step: Step, backup: Backup, scheduler: Scheduler, lane: Lane, turn: 
 
 // Undoes the last step and returns it, or returns none at the start.
 pub fn Replay.step_back(edit self) -> Step? fails Diverged {
+  spec before = old self
+  claim if before.has_diverged() { fails and identical(self, before) }
+  claim if before.is_under_way() {
+    succeeds
+      and @is_under_way()
+      and if before.elapsed() == 0 {
+        result is none and identical(self, before)
+      } else {
+        @elapsed() == before.elapsed() - 1
+          and result is not none
+          and result == @course().step_at(@elapsed())
+      }
+  }
+
   if @state is :diverged { fail Diverged {} }
   now = @elapsed()
   if now == 0 { return none }
@@ -42,6 +56,10 @@ pub fn Replay.step_back(edit self) -> Step? fails Diverged {
   var history = @history else @new_history()
   if not (0 < now - history.undos_from <= history.undos.size) { history.prepare_undos_to(now) }
   undo = history.undos[now - 1 - history.undos_from]
+  prove if before.is_under_way() {
+    history.is_of(@course()) and @course().has_undo(now - 1, undo)
+  }
+
   @history = history
   @undo(undo)
   undo.step
@@ -49,6 +67,21 @@ pub fn Replay.step_back(edit self) -> Step? fails Diverged {
 
 // Goes back to just before an instruction that has run.
 pub fn Replay.run_back_to(edit self, point: Point) fails BadRewind | Diverged {
+  spec before = old self
+  claim if before.has_diverged() { fails Diverged(_) }
+  claim if before.is_under_way() {
+    @is_under_way()
+      and if point.index >= @log.instruction_count(point.core) {
+        fails BadRewind.not_in_log
+      } else if has_run(before.machine, point) {
+        succeeds and @next_point() == point
+      } else {
+        fails BadRewind.not_run_yet
+      }
+  }
+
+  claim if fails { identical(self, before) }
+
   if @state is :diverged { fail Diverged {} }
   if point.index >= @log.instruction_count(point.core) { fail BadRewind.not_in_log }
   if point.index >= @machine.cores[point.core].executed { fail BadRewind.not_run_yet }
@@ -59,52 +92,137 @@ pub fn Replay.run_back_to(edit self, point: Point) fails BadRewind | Diverged {
 // Stops just before the latest step that has run and passes a test, and returns it. If none does,
 // the replay stays where it is. The test isn't asked about the steps in order.
 pub fn Replay.search_back(edit self, matches: fn(Step) -> Bool) -> Step? fails Diverged {
+  spec before = old self
+  claim if before.has_diverged() { fails and identical(self, before) }
+  claim if before.is_under_way() {
+    succeeds
+      and @is_under_way()
+      and if result is some(step) {
+        has_run(before.machine, step.point) and @course().step_at(@elapsed()) == step
+      } else {
+        @elapsed() == before.elapsed()
+      }
+  }
+
+  // What it finds passes the test, and no later step does.
+  claim if before.is_under_way() and succeeds {
+    if result is some(step) {
+      matches(step) and @course().has_no_match(@elapsed() + 1, before.elapsed(), matches)
+    } else {
+      @course().has_no_match(0, before.elapsed(), matches)
+    }
+  }
+
   if @state is :diverged { fail Diverged {} }
-  var end = @elapsed()
-  if end == 0 { return none }
+  now = @elapsed()
+  if now == 0 { return none }
 
   history = @history else @new_history()
-  @history = history
+  found = @last_match(history, matches)
+  if found is some(Match { time, step }) {
+    proof if before.is_under_way() { earlier_step_has_run(@course(), time, now) }
+    @return_to(step.point, history)
+    proof if before.is_under_way() {
+      if @course().at(time) is some(there) { step_counts(there) }
+      point_has_one_time(@course(), time, @elapsed())
+    }
+  } else {
+    @history = history
+  }
+
+  found?.step
+}
+
+// A step that passed a test, and how many came before it.
+type Match { time: Int, step: Step }
+
+// Searches the steps that have run, from one checkpoint to the next, starting with the latest.
+fn Replay.last_match(self, history: History, matches: fn(Step) -> Bool) -> Match? fails Diverged {
+  spec is_ready = @is_under_way() and history.is_of(@course())
+  claim if is_ready { succeeds and @course().has_match(result, 0, @elapsed()) }
+  claim if is_ready and succeeds { @course().is_last_match(result, 0, @elapsed(), matches) }
+
+  var end = @elapsed()
   while end > 0 {
+    invariant 0 <= end <= @elapsed()
+    invariant if is_ready { @course().has_no_match(end, @elapsed(), matches) }
+
+    proof if is_ready { reaches_earlier(@course(), end, @elapsed()) }
     var scout = history.last_where(earlier => earlier.elapsed() < end)
     from = scout.elapsed()
-    if scout.last_match(end - from, matches) is some(step) {
-      @return_to(step.point, history)
-      return step
+    proof if is_ready { replay_at(@course(), from) }
+    prove if is_ready {
+      identical(scout.course(), @course()) and scout.course().has(scout)
     }
 
+    if scout.run_matching(end, matches) is some(found) { return found }
     end = from
   }
 
   none
 }
 
-// Runs some steps, and returns the last that passes a test.
-fn Replay.last_match(edit self, count: Int, matches: fn(Step) -> Bool) -> Step? fails Diverged {
-  var found: Step? = none
-  for _ in 0..count {
-    if @step() is some(step) and matches(step) { found = step }
+// Runs until `end` steps have run, and returns the last of the new ones that passes a test.
+fn Replay.run_matching(edit self, end: Int, matches: fn(Step) -> Bool) -> Match? fails Diverged {
+  spec course = (old self).course()
+  spec from = (old self).elapsed()
+  spec is_ready = course.has(old self) and course.reaches(end)
+  claim if is_ready { succeeds and course.has_match(result, from, end) }
+  claim if is_ready and succeeds { course.is_last_match(result, from, end, matches) }
+
+  var found: Match? = none
+  for time in @elapsed()..end {
+    invariant if is_ready {
+      course.has(self) and @elapsed() == time and course.has_match(found, from, time)
+    }
+
+    invariant if is_ready { course.is_last_match(found, from, time, matches) }
+
+    proof goes_on(course, self, end)
+    if @step() is some(step) and matches(step) { found = Match { time, step } }
   }
 
   found
 }
 
 fn Replay.return_to(edit self, point: Point, history: History) fails Diverged {
+  spec is_ready = (old self).is_under_way()
+    and history.is_of((old self).course())
+    and has_run(old @machine, point)
+  claim if fails { identical(self, old self) }
+  claim if is_ready {
+    succeeds and @is_under_way() and @keeps_course(old self) and @next_point() == point
+  }
+
   var scout =
     history.last_where(earlier => earlier.machine.cores[point.core].executed <= point.index)
-  scout.run_to(point) catch BadPoint(_) { panic("the point is in the log, after the checkpoint") }
+  while scout.next_point() != point {
+    invariant if is_ready { @course().has(scout) and not has_run(scout.machine, point) }
+
+    proof if is_ready { steps_toward(@course(), scout, @elapsed(), point) }
+    if scout.step() is none { panic("this step has been run before") }
+  }
+
+  proof if is_ready { replay_at(@course(), scout.elapsed()) }
   self = Replay { ..scout, history }
 }
 
 // Covers the whole run and not just the part so far, since a replay doesn't make checkpoints as it
 // goes forward.
 fn Replay.new_history(self) -> History fails Diverged {
+  claim if @is_under_way() { succeeds and result.is_of(@course()) }
+
+  proof if @is_under_way() { reaches_earlier(@course(), 0, @elapsed()) }
   total = @log.tracks.sum(logged => logged.instruction_count + logged.bit_count())
 
   // A short run on a large memory is quicker to repeat than to copy many times.
   spacing = max(total / max_checkpoints + 1, @machine.memory.size)
   var scout = @restarted(), checkpoints: List<Replay> = [copy scout]
   while scout.state is :running {
+    invariant if @is_under_way() {
+      @course().has(scout) and every checkpoint in checkpoints { @course().has(checkpoint) }
+    }
+
     if scout.effort() >= checkpoints.size * spacing { checkpoints.push(copy scout) }
 
     // If the log diverges further on, the replay will fail when it gets there itself.
@@ -120,15 +238,50 @@ fn History.last_where(self, is_early_enough: fn(Replay) -> Bool) -> Replay {
 }
 
 fn History.prepare_undos_to(edit self, end: Int) fails Diverged {
+  claim every course: Course {
+    if (old self).is_of(course) and course.reaches(end) { succeeds and @is_of(course) }
+  }
+
   from = max(0, end - undo_count)
   var scout = @last_where(earlier => earlier.elapsed() <= from), undos = List<Undo>()
   scout.skip(from - scout.elapsed())
-  for _ in from..end { undos.push(scout.step_with_undo()) }
+  for time in from..end {
+    invariant undos.size == time - from
+    invariant every course: Course {
+      if (old self).is_of(course) and course.reaches(end) {
+        course.has(scout)
+          and scout.elapsed() == time
+          and every index, undo in undos { course.has_undo(from + index, undo) }
+      }
+    }
+
+    prove every course: Course {
+      if course.has(scout) and course.reaches(end) and scout.elapsed() < end {
+        course.reaches(scout.elapsed() + 1)
+      }
+    } by {
+      reaches_earlier(course, scout.elapsed() + 1, end)
+    }
+
+    undos.push(scout.step_with_undo())
+  }
+
   @undos = Frozen.of(undos)
   @undos_from = from
 }
 
 fn Replay.step_with_undo(edit self) -> Undo fails Diverged {
+  spec time = (old self).elapsed()
+  claim every course: Course {
+    if course.has(old self) and course.reaches(time + 1) {
+      succeeds and course.has(self) and @elapsed() == time + 1 and course.has_undo(time, result)
+    }
+  }
+
+  prove every course: Course { course.goes_on_from(self, time + 1) } by {
+    goes_on(course, self, time + 1)
+  }
+
   backup = @machine.back_up(@turn.core)
   (scheduler, lane, turn) = (@scheduler, @lanes[@turn.core], @turn)
   step = @step() else panic("this step has been run before")
@@ -136,6 +289,17 @@ fn Replay.step_with_undo(edit self) -> Undo fails Diverged {
 }
 
 fn Replay.undo(edit self, undo: Undo) {
+  spec course = (old self).course()
+  spec time = (old self).elapsed() - 1
+  claim if (old self).is_under_way() and time >= 0 and course.has_undo(time, undo) {
+    @is_under_way() and @keeps_course(old self) and @elapsed() == time
+  }
+
+  proof if @is_under_way() and time >= 0 and course.has_undo(time, undo) {
+    replay_at(course, time)
+    if course.at(time) is some(before) { step_changes_little(before) }
+  }
+
   @machine.restore(undo.backup)
   @scheduler = undo.scheduler
   @lanes[undo.turn.core] = undo.lane
@@ -144,12 +308,141 @@ fn Replay.undo(edit self, undo: Undo) {
 }
 
 // How many steps have run.
-fn Replay.elapsed(self) -> Int { @machine.cores.sum(core => core.executed) }
+internal fn Replay.elapsed(self) -> Int { @machine.cores.sum(core => core.executed) }
 
 // Roughly how long those steps took. Where cores contend, following the log takes several times as
 // long as running the instructions, and each of its bits costs about as much as one of them.
 fn Replay.effort(self) -> Int { @elapsed() + @lanes.sum(lane => lane.reader.bits_read()) }
 
-fn Replay.skip(edit self, count: Int) fails Diverged {
-  for _ in 0..count { _ = @step() }
+fn Replay.skip(edit self, count: Size) fails Diverged {
+  spec end = (old self).elapsed() + count
+  claim every course: Course {
+    if course.has(old self) {
+      (fails or course.has(self)) and if course.reaches(end) { succeeds and @elapsed() == end }
+    }
+  }
+
+  for done in 0..count {
+    invariant every course: Course {
+      if course.has(old self) {
+        course.has(self) and if course.reaches(end) { @elapsed() == end - count + done }
+      }
+    }
+
+    prove every course: Course { course.goes_on_from(self, end) } by { goes_on(course, self, end) }
+    _ = @step()
+  }
+}
+
+// The rest of this file is for proofs.
+
+// All that decides a replay's steps.
+internal spec data Course { program: Program, log: Frozen<RaceLog>, speeds: Speeds }
+
+internal spec fn Replay.course(self) -> Course {
+  Course { program: @program, log: @log, speeds: @scheduler.speeds }
+}
+
+// A replay that has only gone forward, after this many steps.
+internal spec fn Course.at(self, time: Int) -> Replay? {
+  decreases time
+
+  if time <= 0 { @first() } else { next_of(try @at(time - 1))?.0 }
+}
+
+spec fn Course.first(self) -> Replay? {
+  opaque
+
+  if started(@program, @log, @speeds) returns _ { started(@program, @log, @speeds) } else { none }
+}
+
+spec fn next_of(replay: Replay) -> (Replay, Step)? {
+  opaque
+
+  if stepped(replay) returns _ { stepped(replay) } else { none }
+}
+
+// The step that it takes next.
+internal spec fn Course.step_at(self, time: Int) -> Step? { next_of(try @at(time))?.1 }
+
+fn started(program: Program, log: Frozen<RaceLog>, speeds: Speeds) -> Replay? {
+  start(program, log, speeds) catch _ { return none }
+}
+
+fn stepped(replay: Replay) -> (Replay, Step)? {
+  var next = copy replay
+  step = try (next.step() catch _ { return none })
+  (next, step)
+}
+
+// Whether a replay is just as one would be that had only gone forward, and its history is true.
+internal spec fn Replay.is_on_course(self) -> Bool {
+  @has_diverged()
+    or (@course().has(Replay { ..self, history: none })
+      and if @history is some(history) { history.is_of(@course()) })
+}
+
+internal spec fn Replay.is_under_way(self) -> Bool { @is_on_course() and not @has_diverged() }
+
+internal spec fn Replay.has_diverged(self) -> Bool { @state is :diverged }
+
+internal spec fn Replay.keeps_course(self, earlier: Replay) -> Bool {
+  if earlier.is_on_course() { @is_on_course() and identical(@course(), earlier.course()) }
+}
+
+spec fn Course.has(self, replay: Replay) -> Bool {
+  @at(replay.elapsed()) is some(there) and identical(there, replay)
+}
+
+spec fn Course.reaches(self, time: Int) -> Bool { time >= 0 and @at(time) is not none }
+
+// Whether a step from this replay stays on the course, and can't fail if the course goes further.
+spec fn Course.goes_on_from(self, replay: Replay, end: Int) -> Bool {
+  if @has(replay) {
+    if next_of(replay) is some((next, step)) {
+      @has(next) and next.elapsed() == replay.elapsed() + 1 and @step_at(replay.elapsed()) == step
+    } else {
+      end <= replay.elapsed() or not @reaches(end)
+    }
+  }
+}
+
+spec fn Course.has_match(self, found: Match?, from: Int, end: Int) -> Bool {
+  if found is some(last) { from <= last.time < end and @step_at(last.time) == last.step }
+}
+
+spec fn Course.is_last_match(
+  self,
+  found: Match?,
+  from: Int,
+  end: Int,
+  matches: fn(Step) -> Bool,
+) -> Bool {
+  last = found else return @has_no_match(from, end, matches)
+  matches(last.step) and @has_no_match(last.time + 1, end, matches)
+}
+
+spec fn Course.has_no_match(self, from: Int, end: Int, matches: fn(Step) -> Bool) -> Bool {
+  every time in from..end {
+    if @step_at(time) is some(step) { not matches(step) }
+  }
+}
+
+spec fn History.is_of(self, course: Course) -> Bool {
+  @undos_from >= 0
+    and every checkpoint in @checkpoints { course.has(checkpoint) }
+    and every index, undo in @undos { course.has_undo(@undos_from + index, undo) }
+}
+
+spec fn Course.has_undo(self, time: Int, undo: Undo) -> Bool {
+  opaque
+
+  @at(time) is some(before) and @step_at(time) == undo.step and undo.is_from(before)
+}
+
+spec fn Undo.is_from(self, before: Replay) -> Bool {
+  identical(@backup, before.machine.back_up(before.turn.core))
+    and identical(@scheduler, before.scheduler)
+    and identical(@lane, before.lanes[before.turn.core])
+    and @turn == before.turn
 }

@@ -90,8 +90,34 @@ spec fn Run.has_same_stores(self, machine: Machine, address: Int, time: Int) -> 
   }
 }
 
-spec fn stores_to(step: Step, address: Int) -> Bool {
+pub spec fn stores_to(step: Step, address: Int) -> Bool {
   step.access is some(access) and access.address == address and access.stored is not none
+}
+
+pub spec fn Run.has_point_at(self, point: Point, time: Int) -> Bool {
+  0 <= time < @steps.size and @steps[time].point == point
+}
+
+// The last step that stored to a word before this time.
+pub spec fn Run.last_store(self, address: Int, time: Int) -> Step? {
+  decreases time
+
+  if not (0 < time <= @steps.size) { return none }
+  if stores_to(@steps[time - 1], address) {
+    @steps[time - 1]
+  } else {
+    @last_store(address, time - 1)
+  }
+}
+
+// Whether a step is the last store to a word in the run, whenever it had been given the same stores
+// as in this machine.
+pub spec fn Run.has_last_store(self, machine: Machine, address: Int, store: Step?) -> Bool {
+  opaque
+
+  every time in 0..=@steps.size {
+    if @has_same_stores(machine, address, time) { store == @last_store(address, time) }
+  }
 }
 
 spec fn Run.keeps_conflicts_in_order(self, machine: Machine) -> Bool {

@@ -68,3 +68,37 @@ proof fn ends_as_recorded(log: RaceLog, machine: Machine, run: Run) {
 
   if log.is_used_up(machine) { ends_the_same(run, machine) }
 }
+
+// Whether a word's last store is still known after a step, and is that step's writer if it
+// accessed the word.
+spec fn keeps_last_store(run: Run, next: Machine, step: Step, address: Int, store: Step?) -> Bool {
+  run.has_last_store(next, address, if stores_to(step, address) { step } else { store })
+    and every time, recorded in run.steps {
+      if recorded.point == step.point
+          and recorded.access is some(access)
+          and access.address == address {
+        store == run.last_store(address, time)
+      }
+    }
+}
+
+proof fn step_tracks_last_store(
+  replay: Replay,
+  next: Machine,
+  step: Step,
+  run: Run,
+  address: Int,
+  store: Step?,
+) {
+  require replay.follows(run), run.has_last_store(replay.machine, address, store)
+  require run.steps.has(step), replay.log.permits(replay.machine, step)
+  require next.differs_by(replay.machine, step)
+  claim keeps_last_store(run, next, step, address, store)
+
+  time = run.steps.find(step) else return
+  conflicts_have_run(replay.log, replay.machine, run, time)
+  tracks_last_store(run, replay.machine, next, time, address, store)
+  prove every at, other in run.steps { at == time or other.point != step.point } by {
+    points_are_in_order(run, at, time)
+  }
+}

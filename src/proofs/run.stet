@@ -121,6 +121,73 @@ pub proof fn has_step_for(run: Run, point: Point, time: Int) {
   if has_run(run.machines[time - 1], point) { has_step_for(run, point, time - 1) }
 }
 
+pub proof fn starts_with_no_store(run: Run, address: Int) {
+  require run.is_valid()
+  claim run.has_last_store(run.machines[0], address, none)
+
+  prove every time, step in run.steps { not has_run(run.machines[0], step.point) } by {
+    core_moves_on(run, step.point.core, 0, time)
+  }
+
+  prove every time in 0..=run.steps.size {
+    if run.has_same_stores(run.machines[0], address, time) { run.last_store(address, time) is none }
+  } by {
+    last_store_stays(run, address, 0, time)
+  }
+}
+
+// Any interleaving that keeps the conflicts in order meets a word's stores as the run did.
+pub proof fn tracks_last_store(
+  run: Run,
+  machine: Machine,
+  next: Machine,
+  time: Int,
+  address: Int,
+  store: Step?,
+) {
+  require run.leads_through(machine), 0 <= time < run.steps.size, run.is_ready(machine, time)
+
+  spec step = run.steps[time]
+
+  require next.differs_by(machine, step), run.has_last_store(machine, address, store)
+
+  claim run.has_last_store(next, address, if stores_to(step, address) { step } else { store })
+  claim if step.access is some(access) and access.address == address {
+    store == run.last_store(address, time)
+  }
+
+  if step.access is some(access) and access.address == address {
+    has_the_same_stores(run, machine, time, address)
+  }
+
+  prove every at, other in run.steps {
+    has_run(next, other.point) == (has_run(machine, other.point) or at == time)
+  } by {
+    points_are_in_order(run, at, time)
+  }
+
+  if stores_to(step, address) {
+    prove every at in 0..=run.steps.size {
+      if run.has_same_stores(next, address, at) { run.last_store(address, at) == step }
+    } by {
+      last_store_stays(run, address, time + 1, at)
+    }
+  } else {
+    prove every at in 0..=run.steps.size {
+      if run.has_same_stores(next, address, at) { run.has_same_stores(machine, address, at) }
+    }
+  }
+}
+
+proof fn last_store_stays(run: Run, address: Int, from: Int, to: Int) {
+  require 0 <= from <= to <= run.steps.size
+  require every time in from..to { not stores_to(run.steps[time], address) }
+  decreases to
+  claim run.last_store(address, to) == run.last_store(address, from)
+
+  if from < to { last_store_stays(run, address, from, to - 1) }
+}
+
 proof fn has_the_same_stores(run: Run, machine: Machine, time: Int, address: Int) {
   require run.is_valid(), run.keeps_conflicts_in_order(machine)
   require 0 <= time < run.steps.size, run.is_ready(machine, time)
@@ -151,6 +218,13 @@ pub proof fn points_are_in_order(run: Run, a: Int, b: Int) {
   if a != b {
     core_moves_on(run, run.steps[a].point.core, min(a, b) + 1, max(a, b))
   }
+}
+
+pub proof fn point_names_one_step(run: Run, step: Step, time: Int) {
+  require run.is_valid(), run.steps.has(step), run.has_point_at(step.point, time)
+  claim run.steps[time] == step
+
+  if run.steps.find(step) is some(at) { points_are_in_order(run, at, time) }
 }
 
 proof fn core_moves_on(run: Run, core: CoreId, from: Int, to: Int) {

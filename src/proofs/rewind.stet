@@ -1,0 +1,145 @@
+// A replay's steps only depend on its course, so its checkpoints and undos stay true.
+
+part of replay
+
+// A step forward is the course's next one, whatever moves came before it.
+pub proof fn step_keeps_course(replay: Replay) {
+  claim if replay.is_on_course() and next_of(replay) is some((next, step)) {
+    next.is_under_way()
+      and next.elapsed() == replay.elapsed() + 1
+      and replay.course().step_at(replay.elapsed()) == step
+  }
+
+  step_ignores_history(replay)
+  goes_on(replay.course(), Replay { ..replay, history: none }, 0)
+}
+
+// So the moves back also keep all that the forward ones claim about the log and its run.
+pub proof fn course_keeps_to_log(replay: Replay) {
+  require replay.is_under_way()
+  claim replay.keeps_to_log()
+  claim every run: Run {
+    if replay.is_of(run) { replay.follows(run) }
+  }
+
+  replay_at(replay.course(), replay.elapsed())
+}
+
+proof fn step_ignores_history(replay: Replay) {
+  spec bare = Replay { ..replay, history: none }
+  claim if next_of(replay) is some((next, step)) {
+    next_of(bare) is some((bare_next, bare_step))
+      and identical(bare_next, Replay { ..next, history: none })
+      and bare_step == step
+  }
+}
+
+proof fn step_counts(replay: Replay) {
+  claim if next_of(replay) is some((next, step)) {
+    next.elapsed() == replay.elapsed() + 1
+      and replay.next_point() == step.point
+      and not next.has_diverged()
+      and every id, core in replay.machine.cores {
+        next.machine.cores[id].executed == core.executed + Int(id == step.point.core)
+      }
+  }
+}
+
+proof fn replay_at(course: Course, time: Int) {
+  require course.reaches(time)
+  decreases time
+  claim course.at(time) is some(replay)
+    and replay.elapsed() == time
+    and identical(replay.course(), course)
+    and replay.history is none
+    and not replay.has_diverged()
+    and replay.keeps_to_log()
+    and every run: Run {
+      if course.log.is_of(course.program, run) { replay.follows(run) }
+    }
+
+  if time > 0 {
+    replay_at(course, time - 1)
+    if course.at(time - 1) is some(before) { step_counts(before) }
+  }
+}
+
+proof fn reaches_earlier(course: Course, earlier: Int, time: Int) {
+  require 0 <= earlier <= time, course.reaches(time)
+  decreases time
+  claim course.reaches(earlier)
+
+  if earlier < time { reaches_earlier(course, earlier, time - 1) }
+}
+
+proof fn goes_on(course: Course, replay: Replay, end: Int) {
+  claim course.goes_on_from(replay, end)
+
+  step_counts(replay)
+  if replay.elapsed() < end and course.reaches(end) {
+    reaches_earlier(course, replay.elapsed() + 1, end)
+  }
+}
+
+proof fn earlier_step_has_run(course: Course, earlier: Int, time: Int) {
+  require 0 <= earlier < time, course.reaches(time)
+  decreases time
+  claim course.step_at(earlier) is some(step)
+    and course.at(time) is some(replay)
+    and has_run(replay.machine, step.point)
+
+  if earlier < time - 1 { earlier_step_has_run(course, earlier, time - 1) }
+  if course.at(time - 1) is some(before) { step_counts(before) }
+}
+
+// A replay only stands before each instruction once.
+pub proof fn point_has_one_time(course: Course, a: Int, b: Int) {
+  require a >= 0, b >= 0
+  require course.at(a)?.next_point() is some(point) and course.at(b)?.next_point() == point
+  claim a == b
+
+  if a != b {
+    earlier_step_has_run(course, min(a, b), max(a, b))
+    if course.at(min(a, b)) is some(first) { step_counts(first) }
+  }
+}
+
+proof fn cores_move_on(course: Course, earlier: Int, time: Int, point: Point) {
+  require 0 <= earlier <= time, course.reaches(time)
+  require course.at(earlier) is some(replay) and has_run(replay.machine, point)
+  decreases time
+  claim course.at(time) is some(replay) and has_run(replay.machine, point)
+
+  if earlier < time {
+    cores_move_on(course, earlier, time - 1, point)
+    if course.at(time - 1) is some(before) { step_counts(before) }
+  }
+}
+
+// A replay that has yet to run an instruction can go on, if the course runs it.
+proof fn steps_toward(course: Course, replay: Replay, end: Int, point: Point) {
+  require course.has(replay), not has_run(replay.machine, point), replay.next_point() != point
+  require end >= 0, course.at(end) is some(later) and has_run(later.machine, point)
+  claim next_of(replay) is some((next, _)) and course.has(next) and not has_run(next.machine, point)
+
+  if end <= replay.elapsed() { cores_move_on(course, end, replay.elapsed(), point) }
+  goes_on(course, replay, end)
+  step_counts(replay)
+}
+
+// A step changes nothing that an undo doesn't hold.
+proof fn step_changes_little(replay: Replay) {
+  spec core = replay.turn.core
+
+  require replay.keeps_to_log()
+
+  claim if next_of(replay) is some((next, _)) {
+    replay.state is :running
+      and next.machine.differs_within(replay.machine, replay.machine.back_up(core))
+      and every other: CoreId {
+        other == core or identical(next.lanes[other], replay.lanes[other])
+      }
+  }
+
+  if next_of(replay) is some((_, step)) { backup_covers_step(replay.machine, step) }
+}
