@@ -363,7 +363,4 @@ internal proof fn backup_covers_step(machine: Machine, step: Step) {
   require machine.allows(step)
 
   claim machine.after(step).differs_within(machine, backup)
-
-  step_changes_what_it_reports(machine, step)
-  prove if step.access is some(access) { access.address == backup.address }
 }

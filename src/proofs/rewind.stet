@@ -76,9 +76,6 @@ proof fn goes_on(course: Course, replay: Replay, end: Int) {
   claim course.goes_on_from(replay, end)
 
   step_counts(replay)
-  if replay.elapsed() < end and course.reaches(end) {
-    reaches_earlier(course, replay.elapsed() + 1, end)
-  }
 }
 
 proof fn earlier_step_has_run(course: Course, earlier: Int, time: Int) {
@@ -98,10 +95,7 @@ pub proof fn point_has_one_time(course: Course, a: Int, b: Int) {
   require course.at(a)?.next_point() is some(point) and course.at(b)?.next_point() == point
   claim a == b
 
-  if a != b {
-    earlier_step_has_run(course, min(a, b), max(a, b))
-    if course.at(min(a, b)) is some(first) { step_counts(first) }
-  }
+  if a != b { earlier_step_has_run(course, min(a, b), max(a, b)) }
 }
 
 proof fn cores_move_on(course: Course, earlier: Int, time: Int, point: Point) {
@@ -141,5 +135,6 @@ proof fn step_changes_little(replay: Replay) {
       }
   }
 
+  // The machine's part is the hard one: the backup has to name the word that the step stores to.
   if next_of(replay) is some((_, step)) { backup_covers_step(replay.machine, step) }
 }

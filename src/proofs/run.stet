@@ -128,12 +128,6 @@ pub proof fn starts_with_no_store(run: Run, address: Int) {
   prove every time, step in run.steps { not has_run(run.machines[0], step.point) } by {
     core_moves_on(run, step.point.core, 0, time)
   }
-
-  prove every time in 0..=run.steps.size {
-    if run.has_same_stores(run.machines[0], address, time) { run.last_store(address, time) is none }
-  } by {
-    last_store_stays(run, address, 0, time)
-  }
 }
 
 // Any interleaving that keeps the conflicts in order meets a word's stores as the run did.
@@ -165,27 +159,6 @@ pub proof fn tracks_last_store(
   } by {
     points_are_in_order(run, at, time)
   }
-
-  if stores_to(step, address) {
-    prove every at in 0..=run.steps.size {
-      if run.has_same_stores(next, address, at) { run.last_store(address, at) == step }
-    } by {
-      last_store_stays(run, address, time + 1, at)
-    }
-  } else {
-    prove every at in 0..=run.steps.size {
-      if run.has_same_stores(next, address, at) { run.has_same_stores(machine, address, at) }
-    }
-  }
-}
-
-proof fn last_store_stays(run: Run, address: Int, from: Int, to: Int) {
-  require 0 <= from <= to <= run.steps.size
-  require every time in from..to { not stores_to(run.steps[time], address) }
-  decreases to
-  claim run.last_store(address, to) == run.last_store(address, from)
-
-  if from < to { last_store_stays(run, address, from, to - 1) }
 }
 
 proof fn has_the_same_stores(run: Run, machine: Machine, time: Int, address: Int) {
