@@ -1,5 +1,5 @@
 # racereplay
-A Stet package that runs program bytes on four invented cores at randomly varying speeds, and keeps a small log of how they raced. From that log it replays the run at any other speeds, and stops at any instruction. Every load returns the same value, and every interrupt comes at the same instruction.
+A Stet package that runs program bytes on four invented cores at randomly varying speeds, and keeps a small log of how they raced. From that log it replays the run at any other speeds, stops at any instruction, and goes backwards from a failure. Every load returns the same value, and every interrupt comes at the same instruction.
 
     stet add PATH_TO_THIS_FOLDER lab/racereplay
 
@@ -24,12 +24,25 @@ fn main() {
   Console.print("core 2 is about to store {replay.machine.cores[2].registers[1]}")
   _ = replay.finish()
   Console.print("recorded {recording.machine.memory[0]}, replayed {replay.machine.memory[0]}")
+
+  // Work backwards: undo the last halt, find the last store, and ask which store it overwrote.
+  _ = replay.step_back()
+  store = replay.search_back(step => step.access?.stored is not none) else return
+  writer = replay.writer_for(store.point) else return
+  Console.print("core {store.point.core} overwrote core {writer.point.core}'s store")
+  replay.run_back_to(writer.point)
+  Console.print("before that, word 0 held {replay.machine.memory[0]}")
 }
 ```
 
-That run loses an update, so it prints `core 2 is about to store 1` and `recorded 3, replayed 3`.
+That run loses an update, so it prints:
 
-The demo hunts for a bug in a lock (demo/bank.asm), which first shows in the 468th run. It then finds the lost deposit from a log of 83 bytes, for 16,093 instructions.
+    core 2 is about to store 1
+    recorded 3, replayed 3
+    core 3 overwrote core 0's store
+    before that, word 0 held 2
+
+The demo hunts for a bug in a lock (demo/bank.asm), which first shows in the 468th run. That run's log takes 83 bytes, for 16,093 instructions. The demo starts at its failure, and follows the bad value back to the lost deposit, without knowing the balance's address.
 
     stet build demo/main.stet -o tmp/demo && tmp/demo
 
@@ -42,11 +55,15 @@ The demo hunts for a bug in a lock (demo/bank.asm), which first shows in the 468
 | `record_watching(program, settings, watch)` | Also passes each `Step` to a closure. |
 | `log.to_bytes()`, `RaceLog.from_bytes(bytes)` | Save and read a log. Keep the program too, since the log doesn't hold it. |
 | `log.stretches(core)`, `interrupts(core)`, `instruction_count(core)` | Show what's in a log. |
-| `Replay(program, log, speeds)` | Starts a replay. Copy one to make a checkpoint, which shares the log and the code. |
+| `Replay(program, log, speeds)` | Starts a replay. Copy one to make a checkpoint, which shares all but the machine's state, and can go back past where it was made. |
 | `replay.step()`, `next_point()` | Run the next instruction, or name it. |
 | `replay.run_to(point)` | Stops just before an instruction. A `Point` is a core, and how many instructions that core ran before it. |
 | `replay.run_until(test)` | Stops just after a step that passes a test, as a watchpoint does. |
 | `replay.finish()` | Runs to the end, and returns the outcome. |
+| `replay.step_back()` | Undoes the last step and returns it, or returns none at the start. |
+| `replay.run_back_to(point)` | Goes back to just before an instruction. It refuses one that's `:not_run_yet` or `:not_in_log` (`BadRewind`). |
+| `replay.search_back(test)` | Goes back to just before the latest step that passes a test, and returns it. If none does, it returns none and stays put. The test may be asked about steps in any order, and more than once. |
+| `replay.writer_for(point)` | Returns the step that last stored to that instruction's word before it, or none if nothing had. It works for any recorded instruction, and doesn't move the replay. It refuses one that's `:not_in_log` or made `:no_access` (`BadQuestion`). |
 | `machine.memory`, `cores`, `outcome()` | Show the state of a recording's or a replay's machine. A fault's outcome has its `Point`. |
 
 | Setting | Default | Meaning |
@@ -92,26 +109,39 @@ bench/main.stet runs 200 million instructions of each workload below, at about 3
 | Random words of a large table | 1.1 MB | 514 MB |
 | Nothing but a fight for one lock | 35 MB | 941 MB |
 
+The first move back runs the whole log once more, and keeps up to 32 checkpoints, each with a copy of the memory. Later moves run forward from the nearest one, and `step_back` prepares 1,024 steps at a time (src/rewind.stet). Copies that are made after that share the checkpoints, but an earlier copy makes its own. `writer_for` runs the log up to twice, and keeps nothing. For 200 million instructions on a million words, the checkpoints take 135 MB, and slow/going_back.stet measures these times:
+
+| Call | Time, in replays |
+|-|-:|
+| The first move back | 1.1 |
+| `run_back_to`, after that | under 0.05 |
+| A thousand calls of `step_back` | under 0.05 |
+| `search_back` through the whole run | up to 2.3, as the first move |
+| `writer_for` | up to 2.4 |
+
 ## What's proved
-These hold for every program, every setting and any replay speeds. src/proved.stet states the first two, on the package's own calls.
+These hold for every program, every setting and any replay speeds. src/proved.stet states the first three, on the package's own calls.
 - **A replay is exact.** A recording's log, saved and read back, is accepted and never diverges. The replay takes each recorded step once and no other, with the same load, store and interrupt, and ends with the recorded machine.
 - **It can stop before any recorded instruction.** Memory then holds the value that the instruction loaded when it was recorded, and the replay still goes on to the recorded end. `run_to` only refuses a point that has passed or isn't in the log, and then changes nothing.
+- **The writer is the recorded one,** whatever moves came before. `writer_for` returns the last step of the recording that stored to the word before that instruction, and refuses one that made no access. No mix of moves makes a recording's replay diverge, or changes its end.
 - **A real conflict is never missed.** If two cores access the same word in a recording, and one of them writes, the log gives the earlier access the lower order. The log also has each core's number of instructions, and says rightly which of them were interrupted (src/recording.stet).
 - **A step reports all that it reads and changes** outside its own core. It would do just the same if every other word and core were different (src/machine.stet).
 - **Nothing is lost in packing or saving.** A track gives back the stretches and interrupts that were written, and `from_bytes` undoes `to_bytes` (src/track.stet, src/race_log.stet).
 
 These hold for any log, even a forged one:
 - A replay runs an instruction only if the log has it and no core's next one has a lower order, and interrupts just where the log says. Nothing runs after a fault. It ends without an error only if it has run the whole log and the final hash matches. Once it has diverged, every step fails (src/replay.stet).
+- **Going back is exact.** After any mix of moves, a replay that hasn't diverged has the machine and the next step of one that only went forward to there (src/proved.stet). `step_back` undoes the last step and returns it, `run_back_to` stops before its point, and `search_back` stops before the latest step that passes its test. They only fail for the reasons above or if the replay has already diverged, and then change nothing (src/rewind.stet).
 - No bytes can make `from_bytes` panic or hang.
 
-**Where the proofs stop.** Apart from that last one, they're about calls that return, so they don't show that recording or replaying never panics or hangs. They compare a replay with its recording, and not with the instruction table above. They rely on the claims of Stet's own libraries. A closure for `record_watching` or `run_until` is only covered if it's one that this package passes.
+**Where the proofs stop.** Apart from that last one, they're about calls that return, so they don't show that recording or replaying never panics or hangs. They compare a replay with its recording, and not with the instruction table above. They rely on the claims of Stet's own libraries. A closure for `record_watching`, `run_until` or `search_back` is only covered if it's one that this package passes.
 
 These are only tested:
-- That recording and replaying don't panic, and that a replay ends. Random racing programs are also compared with a full trace, step by step, and in the order that `record_watching` reports.
+- That recording, replaying and going back don't panic, and that they end. Random racing programs are also compared with a full trace, step by step, and in the order that `record_watching` reports.
 - Each instruction's effect, the assembler, and that recording follows its settings and replay its speeds.
-- That stopping doesn't change how a replay interleaves the cores, and that a watchpoint stops at the first match.
+- That a watchpoint stops at the first match, that a search back only asks about steps that have run, and that `writer_for` fails on any log that diverges.
 - The size of the log, and that a checkpoint doesn't copy the log or the code (test/checkpoints.stet).
+- The memory and the time that going back takes (test/long_run.stet, and slow/going_back.stet, which is run by hand).
 - That the checks below notice a change to the log, the code, the starting memory or the final state.
 - That logs saved by earlier releases still replay (tests/saved.tests).
 
-**Checked at run time.** A log is checked by its CRC, and against a hash of its program's code and starting memory. The end of a replay is checked against a hash of every recorded load, the final memory and all of each core's final state, and fails with `Diverged` if they differ. That check only comes at the end, so `run_to` and `run_until` can stop in a run that later diverges. It only sees an interrupt by its effects. In a log of version 1 it leaves out each core's status and interrupt state. These catch accidents, and not forgery.
+**Checked at run time.** A log is checked by its CRC, and against a hash of its program's code and starting memory. The end of a replay is checked against a hash of every recorded load, the final memory and all of each core's final state, and fails with `Diverged` if they differ. That check only comes at the end, so any move, forward or back, can stop in a run that later diverges. `writer_for` always makes the check before it answers. It only sees an interrupt by its effects. In a log of version 1 it leaves out each core's status and interrupt state. These catch accidents, and not forgery.

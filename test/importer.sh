@@ -14,5 +14,7 @@ sed -n '/^```stet$/,/^```$/p' "$package/README.md" | grep -v '^```' > src/main.s
 
 printed=$(stet run src/main.stet)
 test "$printed" = "core 2 is about to store 1
-recorded 3, replayed 3"
+recorded 3, replayed 3
+core 3 overwrote core 0's store
+before that, word 0 held 2"
 stet prove
