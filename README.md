@@ -113,11 +113,11 @@ The first move back runs the whole log once more, and keeps up to 32 checkpoints
 
 | Call | Time, in replays |
 |-|-:|
-| The first move back | 1.1 |
-| `run_back_to`, after that | under 0.05 |
-| A thousand calls of `step_back` | under 0.05 |
-| `search_back` through the whole run | up to 2.3, as the first move |
-| `writer_for` | up to 2.4 |
+| The first move back | about 1.1 |
+| `run_back_to`, after that | up to about 0.05 |
+| A thousand calls of `step_back` | up to about 0.05 |
+| `search_back` through the whole run | 2 to 2.6, as the first move |
+| `writer_for` | up to 2.6 |
 
 ## What's proved
 These hold for every program, every setting and any replay speeds. src/proved.stet states the first three, on the package's own calls.
