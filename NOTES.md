@@ -1,23 +1,25 @@
 # Notes
 
 ## Open questions
-- **Does a `Program` have to be usable as a `const`?** It no longer is. To go back, a replay needs the starting memory, and one that only goes forward mustn't grow. So it shares that memory with its program, and Stet allows nothing shared in a constant. The assembled bytes can still be one. The alternative is a second copy of the memory for each `Replay(…)`.
+- **Should going back undo a change of speeds?** It doesn't. The ticket on speeds never mentions going back, but it ties a change to its "place in the run", and rule 7 says that no mix of moves changes the order. So a change stays at its place until another is made there or earlier, and a replay has to remember each one, in 32 bytes. The alternative is to forget a change on going back past it, but then stepping back and forward again could take other steps.
 
 ## Rules that must always hold
-1. On replay, every load returns the value that it returned during recording, whatever the speeds.
+1. On replay, every load returns the value that it returned during recording, and the end is the recorded one, whatever the speeds and whenever they're changed.
 2. A real conflict is never missed. A false alarm from a filter only makes the log longer.
-3. Every interrupt recurs at the same instruction of the same core.
+3. Every interrupt recurs at the same instruction of the same core, whatever the speeds.
 4. A replay can stop at any instruction, and stopping doesn't change what happens next.
 5. The log takes far less space than a full trace.
 6. A log that's damaged by accident, or is for another program, is refused and never passed off as the recorded run.
 7. Going back gives exactly the machine that this replay had there. No mix of moves changes a step, their order or the end.
 8. The writer that a replay names is the one in the recorded run, whatever its speeds and wherever it stands.
+9. Changing the speeds runs no instruction, and changes nothing in the machine.
 
 ## Other rules
 - Cores don't reorder their loads and stores. Each instruction is atomic, and every core sees a store at once.
 - Code can't change itself, since it's kept apart from the shared memory.
 - An instruction is named by its core, and by how many that core ran before it. When a replay stops there, that core and whatever the instruction is about to read are as they were when recorded. Other cores may be ahead or behind in work that doesn't conflict with it.
 - Logs are guarded against accidents, and not forgery. If one is changed and its CRC is mended, a replay can stop in a wrong run and only diverge later, or never notice an interrupt that was moved.
+- A `Program` needn't be usable as a `const`, so long as its assembled bytes are.
 - The instruction limit is optional. Without one, a program that deadlocks is recorded forever.
 - The first fault on any core ends the whole run. It counts as an instruction, leaves the pc on itself, and is always the last instruction of a replay. A log that goes on after one diverges.
 - An interrupt comes just after an instruction, and that instruction's step reports it. None is held pending while interrupts are disabled.
@@ -25,8 +27,13 @@
 - `run_to` refuses a point that has passed or isn't in the log, and `run_back_to` one that hasn't run yet or isn't in the log. A refusal leaves the replay where it was.
 - The moves back work at the end too, even after a fault. Undoing a step undoes its interrupt, halt or fault.
 - A search back only asks its test about steps that have run, but maybe more than once and in any order.
-- A replay that has diverged fails every later step and every move back, whatever point it's given. One that hasn't yet can go back, even if its log diverges further on.
+- New speeds apply at once, even if they're the same as before: the rest of the burst is dropped, and the next core is picked afresh. The order that follows depends only on them and on how far each core has run, and a core still waits wherever the log says.
+- Of two changes of speeds with no step between them, the second stands. One at the end is accepted, and nothing more runs.
+- A change of speeds stays at its place in the run. A replay that goes back past it has the earlier speeds, and makes the change again when it gets there. A new change drops any that lay ahead.
+- A copy takes its original's speeds and changes. After that, changing one leaves the other alone.
+- A replay that has diverged fails every later step, change of speeds and move back, whatever point it's given. One that hasn't yet can go back or change its speeds, even if its log diverges further on. No change lets it run on after a fault.
 - An instruction's writer is the last step before it that stored to its word, on any core or in a handler. An atomic instruction is never its own writer.
 - Asking for a writer checks the whole log, so it fails on any log that diverges, even after that instruction. The replay that was asked is left as it was.
-- For 200 million instructions on a million words, the first move back takes at most two replays' time. After it, going back to any instruction takes under a tenth of one, and a thousand steps back under one. A search or a question takes at most three. All this needs under 300 MB more, and a replay that only goes forward pays for none of it.
+- For 200 million instructions on a million words, the first move back takes at most two replays' time. After it, going back to any instruction takes under a tenth of one, and a thousand steps back under one. A search or a question takes at most three. All this needs under 300 MB more, and a replay that only goes forward pays for none of it. That holds after a change of speeds too.
+- A replay whose speeds are never changed pays nothing for being able to change them.
 - Logs are saved in version 2 of the format. One of version 1 is still read and replayed, and stays version 1 if it's saved again.
