@@ -1,4 +1,6 @@
-import racereplay { Point, Settings, Speeds, Step, Stretch, core_count, record, record_watching }
+import racereplay {
+  Point, Program, Settings, Speeds, Step, Stretch, assemble, core_count, record, record_watching,
+}
 import ./programs { program, racy_counter }
 
 fn count_with(seed: Int) -> u32 {
@@ -88,4 +90,10 @@ test "a limit ends a program that never would" {
   machine = record(program("spin: jump spin"), Settings { instruction_limit: limit }).machine
   expect machine.outcome() == :unfinished
   expect machine.cores.sum(core => core.executed) == limit
+}
+
+const constant_code = assemble("move r1, 7\n store r1, 0\n halt")
+
+test "assembled bytes can be a constant" {
+  expect record(Program(constant_code, [0])).machine.memory == [7]
 }
