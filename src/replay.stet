@@ -1,7 +1,7 @@
 // Runs a program again from its log. The cores run at new speeds, except that each stretch waits
 // for those with a lower order.
 
-part rewind, writer, proofs/replay, proofs/rewind
+part rewind, speeds, writer, proofs/replay, proofs/rewind
 
 import ./machine {
   Backup, CoreId, Machine, Outcome, Point, Program, Step, backup_covers_step, core_count, per_core,
@@ -14,6 +14,7 @@ import ./run {
   stores_to, takes_the_same_step, tracks_last_store,
 }
 import ./scheduler { Scheduler, Speeds, Turn }
+import ./speed_changes { SpeedChanges }
 import ./track { Track, orders_in }
 
 pub type WrongProgram {}
@@ -54,7 +55,7 @@ type Lane {
 type State = running | ended | diverged
 
 // A copy of a replay is a checkpoint, which can be run on from where it was made. Copies share the
-// program, the log and the history.
+// program, the log, the changes of speeds and the history.
 pub type Replay {
   pub readonly machine: Machine,
   program: Program,
@@ -65,6 +66,12 @@ pub type Replay {
 
   // What's left of the current turn, which never runs past the end of a stretch.
   turn: Turn = Turn { core: 0, length: 0 },
+
+  // This is none until the speeds are first changed.
+  changes: SpeedChanges? = none,
+
+  // The steps until it next has to look at those, or 0 if it never will.
+  countdown: Size = 0,
 
   // This is none until the first move back.
   history: History? = none,
@@ -125,7 +132,14 @@ fn start(program: Program, log: Frozen<RaceLog>, speeds: Speeds) -> Replay fails
 }
 
 // This replay as it was before its first step.
-fn Replay.restarted(self) -> Replay fails Diverged { start(@program, @log, @scheduler.speeds) }
+fn Replay.restarted(self) -> Replay fails Diverged { @resumed(start(@program, @log, @speeds())) }
+
+// This replay as it is at a checkpoint, from where it will make the same changes of speeds.
+fn Replay.resumed(self, take checkpoint: Replay) -> Replay {
+  checkpoint.changes = @changes
+  checkpoint.follow_changes()
+  checkpoint
+}
 
 // The instruction that `step` would run.
 pub fn Replay.next_point(self) -> Point? {
@@ -196,6 +210,11 @@ pub inline fn Replay.step(edit self) -> Step? fails Diverged {
   prove if (old self).keeps_to_log() { @log.permits(old @machine, step) }
   @turn.length -= 1
   if @turn.length == 0 { @start_turn() }
+  if @countdown > 0 {
+    @countdown -= 1
+    if @countdown == 0 { @follow_changes() }
+  }
+
   step
 }
 
@@ -287,12 +306,16 @@ fn Replay.start_turn(edit self) {
   if @scheduler.next_turn(ready_cores(@lanes)) is some(turn) {
     // A fault ends a run, so no recording's log has anything after one.
     if @machine.cores[@turn.core].status is :faulted(_) { fail @diverge() }
-    @turn = Turn { ..turn, length: min(turn.length, @lanes[turn.core].stretch_left) }
+    @take_turn(turn)
   } else if @log.ends_with(@machine) {
     @state = :ended
   } else {
     fail @diverge()
   }
+}
+
+fn Replay.take_turn(edit self, turn: Turn) {
+  @turn = Turn { ..turn, length: min(turn.length, @lanes[turn.core].stretch_left) }
 }
 
 // Makes every later step fail too, since the machine is no longer the one that was recorded.

@@ -81,3 +81,23 @@ test "a log diverges if it goes on after a fault, and nothing more is run" {
     expect replay.machine.cores.count(core => core.executed > 0) == (fault_order + 1) / 2
   }
 }
+
+// Core 0 traps part way through a burst, and core 1 is ready to run.
+test "a change of speeds doesn't let another core run after a fault" {
+  program = Program(assemble("trap 7"), [])
+  var writer = track.Writer()
+  writer.add_stretch(Stretch { length: 2, order: 1 })
+  (busy, empty) = (writer.finish(), track.Writer().finish())
+  log = RaceLog([busy, busy, empty, empty], program.fingerprint, 0)
+  var replay = Replay(program, log, Speeds { rates: [65535, 1, 1, 1], longest_burst: 65535 })
+  expect replay.step()?.point == Point { core: 0, index: 0 }
+  faulted = replay.machine
+
+  replay.set_speeds(Speeds { rates: [1, 65535, 1, 1] })
+  if each(false, true) {
+    expect replay.step_back() is not none and replay.step() is not none
+  }
+
+  expect replay.step() fails Diverged {}
+  expect replay.machine == faulted
+}

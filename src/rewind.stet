@@ -1,5 +1,5 @@
-// Moves a replay back. The log and the speeds decide all of its steps, so it can get back anywhere
-// by running forward from an earlier checkpoint.
+// Moves a replay back. The log and the changes of speeds decide all of its steps, so it can get
+// back anywhere by running forward from an earlier checkpoint.
 
 part of replay
 
@@ -22,8 +22,9 @@ pub BadRewind is Shown {
 
 // What a replay keeps in order to go back quickly. It's true wherever the replay stands.
 type History {
-  // These are in order, from the start of the run to near its end. They have no history themselves.
-  checkpoints: Frozen<List<Replay>>,
+  // These are in order, from the start of the run to near its end. They're `bare`, and each is
+  // shared by itself, so that a copy whose speeds change can keep just the earlier ones.
+  checkpoints: Frozen<List<Frozen<Replay>>>,
 
   // These undo consecutive steps, the first of which came after `undos_from` others.
   undos: Frozen<List<Undo>> = Frozen.of([]),
@@ -54,7 +55,7 @@ pub fn Replay.step_back(edit self) -> Step? fails Diverged {
   if now == 0 { return none }
 
   var history = @history else @new_history()
-  if not (0 < now - history.undos_from <= history.undos.size) { history.prepare_undos_to(now) }
+  if not (0 < now - history.undos_from <= history.undos.size) { history = @with_undos(history) }
   undo = history.undos[now - 1 - history.undos_from]
   prove if before.is_under_way() {
     history.is_of(@course()) and @course().has_undo(now - 1, undo)
@@ -148,7 +149,7 @@ fn Replay.last_match(self, history: History, matches: fn(Step) -> Bool) -> Match
     invariant if is_ready { @course().has_no_match(end, @elapsed(), matches) }
 
     proof if is_ready { reaches_earlier(@course(), end, @elapsed()) }
-    var scout = history.last_where(earlier => earlier.elapsed() < end)
+    var scout = @resumed(history.last_where(earlier => earlier.elapsed() < end))
     from = scout.elapsed()
     proof if is_ready { replay_at(@course(), from) }
     prove if is_ready {
@@ -194,8 +195,9 @@ fn Replay.return_to(edit self, point: Point, history: History) fails Diverged {
     succeeds and @is_under_way() and @keeps_course(old self) and @next_point() == point
   }
 
-  var scout =
+  var scout = @resumed(
     history.last_where(earlier => earlier.machine.cores[point.core].executed <= point.index)
+  )
   while scout.next_point() != point {
     invariant if is_ready { @course().has(scout) and not has_run(scout.machine, point) }
 
@@ -217,13 +219,13 @@ fn Replay.new_history(self) -> History fails Diverged {
 
   // A short run on a large memory is quicker to repeat than to copy many times.
   spacing = max(total / max_checkpoints + 1, @machine.memory.size)
-  var scout = @restarted(), checkpoints: List<Replay> = [copy scout]
+  var scout = @restarted(), checkpoints: List<Frozen<Replay>> = [Frozen.of(scout.bare())]
   while scout.state is :running {
     invariant if @is_under_way() {
-      @course().has(scout) and every checkpoint in checkpoints { @course().has(checkpoint) }
+      @course().has(scout) and every checkpoint in checkpoints { @course().has(checkpoint.value) }
     }
 
-    if scout.effort() >= checkpoints.size * spacing { checkpoints.push(copy scout) }
+    if scout.effort() >= checkpoints.size * spacing { checkpoints.push(Frozen.of(scout.bare())) }
 
     // If the log diverges further on, the replay will fail when it gets there itself.
     scout.skip(spacing / 100 + 1) catch Diverged(_) { break }
@@ -234,21 +236,36 @@ fn Replay.new_history(self) -> History fails Diverged {
 
 // A copy of the latest checkpoint that's early enough.
 fn History.last_where(self, is_early_enough: fn(Replay) -> Bool) -> Replay {
-  @checkpoints.last_where(is_early_enough) else panic("the first checkpoint is the start")
+  found = @checkpoints.last_where(checkpoint => is_early_enough(checkpoint.value))
+  (found else panic("the first checkpoint is the start")).value
 }
 
-fn History.prepare_undos_to(edit self, end: Int) fails Diverged {
-  claim every course: Course {
-    if (old self).is_of(course) and course.reaches(end) { succeeds and @is_of(course) }
-  }
+// Drops what a change of speeds at this time makes untrue. A checkpoint at just that time can stay,
+// since resuming it makes the change.
+fn History.forget_after(edit self, time: Int) {
+  @checkpoints.edit_value(checkpoints => checkpoints.retain(kept => kept.elapsed() <= time))
+  earlier_count = max(0, time - @undos_from)
+  @undos.edit_value(undos => undos.truncate(earlier_count))
+}
 
+// A copy that knows nothing of other places in the run.
+fn Replay.bare(self) -> Replay {
+  Replay { ..self, changes: none, countdown: 0, history: none }
+}
+
+// Replaces a history's undos by those for the latest steps.
+fn Replay.with_undos(self, history: History) -> History fails Diverged {
+  claim if @is_under_way() and history.is_of(@course()) { succeeds and result.is_of(@course()) }
+
+  end = @elapsed()
   from = max(0, end - undo_count)
-  var scout = @last_where(earlier => earlier.elapsed() <= from), undos = List<Undo>()
+  var scout = @resumed(history.last_where(earlier => earlier.elapsed() <= from))
+  var undos = List<Undo>()
   scout.skip(from - scout.elapsed())
   for time in from..end {
     invariant undos.size == time - from
     invariant every course: Course {
-      if (old self).is_of(course) and course.reaches(end) {
+      if history.is_of(course) and course.reaches(end) {
         course.has(scout)
           and scout.elapsed() == time
           and every index, undo in undos { course.has_undo(from + index, undo) }
@@ -266,8 +283,7 @@ fn History.prepare_undos_to(edit self, end: Int) fails Diverged {
     undos.push(scout.step_with_undo())
   }
 
-  @undos = Frozen.of(undos)
-  @undos_from = from
+  History { ..history, undos: Frozen.of(undos), undos_from: from }
 }
 
 fn Replay.step_with_undo(edit self) -> Undo fails Diverged {
@@ -305,6 +321,7 @@ fn Replay.undo(edit self, undo: Undo) {
   @lanes[undo.turn.core] = undo.lane
   @turn = undo.turn
   @state = :running
+  @follow_changes()
 }
 
 // How many steps have run.
@@ -430,7 +447,7 @@ spec fn Course.has_no_match(self, from: Int, end: Int, matches: fn(Step) -> Bool
 
 spec fn History.is_of(self, course: Course) -> Bool {
   @undos_from >= 0
-    and every checkpoint in @checkpoints { course.has(checkpoint) }
+    and every checkpoint in @checkpoints { course.has(checkpoint.value) }
     and every index, undo in @undos { course.has_undo(@undos_from + index, undo) }
 }
 

@@ -25,9 +25,9 @@ const bank_source: Str = embed "../demo/bank.asm"
 pub fn bank() -> Program { program(bank_source, 12) }
 
 // The run in which the demo loses a deposit.
-pub fn failing_bank_run() -> Recording {
-  record(bank(), Settings { speeds: Speeds { seed: 467 }, interrupt_period: 1000 })
-}
+pub const failing_settings = Settings { speeds: Speeds { seed: 467 }, interrupt_period: 1000 }
+
+pub fn failing_bank_run() -> Recording { record(bank(), failing_settings) }
 
 // Core 0 stores to word 0 twice, and then fails to swap it. Core 1 waits for that, adds to the
 // word, and faults on an address.

@@ -4,11 +4,7 @@ import racereplay {
 }
 import crc
 import ./programs { program, racy_counter, random_program }
-import ./traces { full_trace, remaining_steps }
-
-fn by_core(steps: [Step]) -> List<List<Step>> {
-  List.filled_by(core_count, core => steps.filter(step => step.point.core == core))
-}
+import ./traces { by_core, full_trace, remaining_steps }
 
 fn expect_exact_replay(code: Program, settings: Settings, speeds: Speeds) {
   (recording, recorded) = full_trace(code, settings)

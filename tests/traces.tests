@@ -1,12 +1,22 @@
 // Helpers that several test files share.
 import crc
-import racereplay { Program, RaceLog, Recording, Replay, Settings, Step, record_watching }
+import racereplay {
+  Program, RaceLog, Recording, Replay, Settings, Step, core_count, record_watching,
+}
 
 // The plain way to record a run, which the log is compared with: keep every step.
 pub fn full_trace(code: Program, settings: Settings) -> (Recording, List<Step>) {
   var steps = List<Step>()
   recording = record_watching(code, settings, step => steps.push(step))
   (recording, steps)
+}
+
+pub fn by_core(steps: [Step]) -> List<List<Step>> {
+  List.filled_by(core_count, core => steps.filter(step => step.point.core == core))
+}
+
+pub fn next_steps(edit replay: Replay, count: Size) -> List<Step> {
+  List.filled_by(count, _ => replay.step() else panic("the run is longer"))
 }
 
 pub fn remaining_steps(edit replay: Replay) -> List<Step> {
