@@ -70,8 +70,10 @@ pub type Replay {
   // This is none until the speeds are first changed.
   changes: SpeedChanges? = none,
 
-  // The steps until it next has to look at those, or 0 if it never will.
-  countdown: Size = 0,
+  // The time at which it next has to look at those, and how much of the turn will be left then, or
+  // 0 if the turn ends first. So a step only has one test to make, for both.
+  next_look: Int = 0,
+  pause_at: Size = 0,
 
   // This is none until the first move back.
   history: History? = none,
@@ -209,10 +211,9 @@ pub inline fn Replay.step(edit self) -> Step? fails Diverged {
   prove if (old self).keeps_to_log() { @has_lanes_in_place() }
   prove if (old self).keeps_to_log() { @log.permits(old @machine, step) }
   @turn.length -= 1
-  if @turn.length == 0 { @start_turn() }
-  if @countdown > 0 {
-    @countdown -= 1
-    if @countdown == 0 { @follow_changes() }
+  if @turn.length <= @pause_at {
+    if @turn.length == 0 { @start_turn() }
+    if @changes is not none { @pause() }
   }
 
   step

@@ -250,7 +250,7 @@ fn History.forget_after(edit self, time: Int) {
 
 // A copy that knows nothing of other places in the run.
 fn Replay.bare(self) -> Replay {
-  Replay { ..self, changes: none, countdown: 0, history: none }
+  Replay { ..self, changes: none, next_look: 0, pause_at: 0, history: none }
 }
 
 // Replaces a history's undos by those for the latest steps.

@@ -18,13 +18,20 @@ pub fn Replay.set_speeds(edit self, speeds: Speeds) fails Diverged {
   @follow_changes()
 }
 
-// Makes the change that belongs here, if there is one, and counts down to the next.
+fn Replay.pause(edit self) {
+  if @elapsed() == @next_look { @follow_changes() } else { @plan_pause() }
+}
+
+// Makes the change that belongs here, if there is one, and plans to stop for the next.
 fn Replay.follow_changes(edit self) {
   changes = @changes else return
   now = @elapsed()
-  @countdown = (changes.time_after(now) else now) - now
+  @next_look = changes.time_after(now) else Int.max_value()
   if changes.at(now) is some(speeds) { @switch_to(speeds) }
+  @plan_pause()
 }
+
+fn Replay.plan_pause(edit self) { @pause_at = max(0, @turn.length - (@next_look - @elapsed())) }
 
 fn Replay.switch_to(edit self, speeds: Speeds) {
   @scheduler = Scheduler(speeds)
