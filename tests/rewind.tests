@@ -2,6 +2,7 @@ import racereplay {
   Access, BadRewind, CoreId, Diverged, Machine, Period, Point, Program, Replay, Settings, Speeds,
   Step, record,
 }
+import random
 import ./programs {
   MildSpeeds, bank, failing_bank_run, handover, handover_log, program, racy_counter, random_program,
 }
@@ -97,6 +98,7 @@ test "copies that share a history still move apart" {
 
 test "a run of no instructions has nothing to undo" {
   var replay = Replay(racy_counter(), record(racy_counter(), Settings { instruction_limit: 0 }).log)
+  if each(false, true) { replay.set_speeds(Speeds { seed: 1 }) }
   expect replay.step_back() is none and replay.finish() == :unfinished
 }
 
@@ -127,17 +129,36 @@ test "a replay goes back until it diverges, and not after" {
 }
 
 // The plain way to go back, which a replay is compared with: keep every step and every machine of
-// one that only goes forward.
-type Film { steps: List<Step>, machines: List<Machine> }
+// one that only goes forward. Its changes of speeds are kept by how many steps came before them.
+type Film {
+  start: Replay,
+  changes: Map<Int, Speeds> = Map(),
+  steps: List<Step> = [],
+  machines: List<Machine> = [],
+  speeds: List<Speeds> = [],
+}
 
-fn Film.new(take replay: Replay) -> Film {
-  var film = Film { steps: [], machines: [replay.machine] }
-  while replay.step() is some(step) {
-    film.steps.push(step)
-    film.machines.push(replay.machine)
-  }
-
+fn Film.new(take start: Replay) -> Film {
+  var film = Film { start }
+  film.shoot()
   film
+}
+
+fn Film.shoot(edit self) {
+  var replay = copy @start, speeds = replay.speeds()
+  @steps.clear()
+  @machines.clear()
+  @speeds.clear()
+  loop {
+    @machines.push(replay.machine)
+    if @changes.get(@steps.size) is some(given) {
+      replay.set_speeds(given)
+      speeds = given
+    }
+
+    @speeds.push(speeds)
+    @steps.push(replay.step() else return)
+  }
 }
 
 type Wanted = anything | nothing | store | interrupt | by_core(CoreId) | at_index(u8)
@@ -154,10 +175,17 @@ fn Wanted.matches(self, step: Step) -> Bool {
 }
 
 // A move's number picks one of the run's steps.
-type Move = step | finish | run_to(u8) | step_back | run_back_to(u8) | search_back(Wanted)
+type Move =
+  | step
+  | finish
+  | run_to(u16)
+  | step_back
+  | run_back_to(u16)
+  | search_back(Wanted)
+  | set_speeds(Speeds)
 
 // Makes a move, checks its answer, and returns how many steps should have run after it.
-fn Film.check_move(self, edit replay: Replay, time: Int, move: Move) -> Int {
+fn Film.check_move(edit self, edit replay: Replay, time: Int, move: Move) -> Int {
   match move {
     :step => {
       expect replay.step() == @steps.get(time)
@@ -196,17 +224,25 @@ fn Film.check_move(self, edit replay: Replay, time: Int, move: Move) -> Int {
         == @steps[..time].last_where(step => wanted.matches(step))
       @steps[..time].find_last_where(step => wanted.matches(step)) else time
     }
+    :set_speeds(speeds) => {
+      replay.set_speeds(speeds)
+      @changes.retain((at, _) => at < time)
+      @changes[time] = speeds
+      @shoot()
+      time
+    }
   }
 }
 
 fn expect_same_run(code: Program, settings: Settings, speeds: Speeds, moves: [Move]) {
   recording = record(code, settings)
   var replay = Replay(code, recording.log, speeds), time = 0
-  film = Film(replay)
+  var film = Film(replay)
   for move in moves {
     time = film.check_move(edit replay, time, move)
     expect replay.machine == film.machines[time]
     expect replay.next_point() == film.steps.get(time)?.point
+    expect replay.speeds() == film.speeds[time]
   }
 
   expect remaining_steps(edit replay) == film.steps[time..]
@@ -223,12 +259,46 @@ test "no mix of moves changes a machine, a step, their order or the end" (
   expect_same_run(random_program(seed), settings, speeds, moves)
 }
 
+// Generated moves seldom come back to the place of a change. These do, and cross it both ways.
+test "changes of speeds are kept in place, wherever they fall among the checkpoints and undos" {
+  seed = each(0..6)
+  var rng = random.new(seed), moves = List<Move>()
+  for _ in 0..25 {
+    place = u16(rng.below(2500))
+    moves.extend([:run_to(place), :run_back_to(place)])
+    for _ in 0..12 {
+      var speeds = Speeds { seed: rng.below(3), longest_burst: u16([1, 8, 900][rng.below(3)]) }
+      speeds.rates[rng.below(4)] = 20
+      moves.push(match rng.below(12) {
+        0..4 => :step
+        4..8 => :step_back
+        8 => :search_back(:store)
+        9 => :finish
+        else => :set_speeds(speeds)
+      })
+    }
+  }
+
+  settings = Settings { interrupt_period: 10, instruction_limit: 2500 }
+  expect_same_run(if seed < 3 { bank() } else { random_program(seed) }, settings, Speeds {}, moves)
+}
+
+test "a change of speeds can be made at every place on the way back, and gone through again" {
+  var moves: List<Move> = [:finish]
+  for seed in 0..=100 {
+    moves.extend([:set_speeds(Speeds { seed }), :step, :step_back, :step_back])
+  }
+
+  settings = Settings { interrupt_period: 10, instruction_limit: 100 }
+  expect_same_run(each(racy_counter(), random_program(4)), settings, Speeds {}, moves)
+}
+
 test "a replay goes back to every instruction, from the end or from the next one" {
   code = each(racy_counter(), random_program(3), random_program(4))
   settings = Settings { interrupt_period: 10, instruction_limit: 256 }
   var moves = List<Move>()
   for number in 0..256 {
-    back = Move.run_back_to(u8(number))
+    back = Move.run_back_to(u16(number))
     moves.extend([:finish, back, :step, back])
   }
 

@@ -1,5 +1,8 @@
-import racereplay { Diverged, Point, Replay, Speeds, record }
-import ./programs { bank, failing_bank_run, failing_settings, program }
+import racereplay {
+  Diverged, Period, Point, RaceLog, Replay, Settings, Speeds, Step, core_count, record,
+}
+import ../src/scheduler { Scheduler }
+import ./programs { bank, failing_bank_run, failing_settings, program, random_program }
 import ./traces { by_core, earlier_steps, full_trace, next_steps, remaining_steps, with_wrong_hash }
 
 const trap = Point { core: 2, index: 4222 }
@@ -130,4 +133,58 @@ test "a change after going back drops the changes that lay ahead, but not a copy
   expect remaining_steps(edit replay) == steps and replay.speeds() == slower
   expect earlier_steps(edit replay) == earlier[..100] + steps
   expect remaining_steps(edit other) == earlier[100..] + later
+}
+
+// The plain way to find the order after a change. It's only told the new speeds, and how far each
+// core has run.
+fn order_from(log: RaceLog, speeds: Speeds, executed: [Size]) -> List<Point> {
+  var scheduler = Scheduler(speeds), next = copy executed, points = List<Point>()
+  loop {
+    left = List.filled_by(core_count, core => rest_of_stretch(log, core, next[core]))
+    lowest = left.filter_map(rest => rest?.0).min() else return points
+    var is_ready = [false; core_count]
+    for core, rest in left { is_ready[core] = rest?.0 == lowest }
+    turn = scheduler.next_turn(is_ready) else panic("a core is ready")
+    for _ in 0..min(turn.length, left[turn.core]?.1 else panic("it's ready")) {
+      points.push(Point { core: turn.core, index: next[turn.core] })
+      next[turn.core] += 1
+    }
+  }
+}
+
+// The order of the stretch that has an instruction, and how much of it is left.
+fn rest_of_stretch(log: RaceLog, core: Int, index: Int) -> (Int, Int)? {
+  var end = 0
+  for stretch in log.stretches(core) {
+    end += stretch.length
+    if end > index { return (stretch.order, end - index) }
+  }
+
+  none
+}
+
+test "any changes give the order that the speeds and the log call for, and the recorded run" (
+  seed: Int,
+  interrupt_period: Period?,
+  changes: List<(Speeds?, u8)>,
+) {
+  code = random_program(seed)
+  settings = Settings { speeds: Speeds { seed }, interrupt_period, instruction_limit: 400 }
+  (recording, recorded) = full_trace(code, settings)
+  var replay = Replay(code, recording.log), steps = List<Step>()
+  for (given, length) in changes {
+    speeds = given else replay.speeds()
+    before = replay.machine
+    replay.set_speeds(speeds)
+    expect replay.machine == before and replay.speeds() == speeds
+
+    order = order_from(recording.log, speeds, before.cores.map(core => core.executed))
+    expect replay.next_point() == order.first()
+    taken = next_steps(edit replay, min(length % 64, order.size))
+    expect taken.map(step => step.point) == order.first_items(taken.size)
+    steps.extend(taken)
+  }
+
+  steps.extend(remaining_steps(edit replay))
+  expect by_core(steps) == by_core(recorded) and replay.machine == recording.machine
 }

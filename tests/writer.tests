@@ -12,9 +12,14 @@ fn answer(replay: Replay, core: Int, index: Int) -> Text {
   "{writer.point.core}:{writer.point.index} stored {writer.access?.stored else panic("no store")}"
 }
 
-test "the demo's writers are the same at the start and at the end" {
+test "the demo's writers are the same at the start, at the end and after a change of speeds" {
   speeds = each(Speeds { rates: [100, 1, 1, 1] }, Speeds { seed: 7, rates: [1, 1, 9, 100] })
   var replay = Replay(bank(), failing_bank_run().log, speeds)
+  if each(false, true) {
+    replay.run_to(Point { core: 2, index: 4000 })
+    replay.set_speeds(Speeds { rates: [1, 1, 65535, 1] })
+  }
+
   if each(false, true) { _ = replay.finish() }
   before = copy replay
 
