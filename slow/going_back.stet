@@ -3,7 +3,7 @@
 //
 //   stet build slow/going_back.stet -o tmp/going_back && tmp/going_back
 
-import racereplay { Point, Program, Replay, Settings, Speeds, assemble, record }
+import racereplay { Point, Program, RaceLog, Replay, Settings, Speeds, assemble, record }
 import ../bench/main as bench { Workload }
 
 // Nearly all of this is as quick as a replay gets. Its last few percent are as slow, since almost
@@ -45,11 +45,18 @@ fn is_quick(name: Str, source: Str, longest_burst: Int) -> Bool {
     for _ in 0..1000 { _ = replay.step_back() }
   })
 
-  var slowest_return = 0s
-  for part in reverse 0..400 {
-    point = Point { core: 0, index: log.instruction_count(0) * part / 400 }
-    slowest_return = max(slowest_return, time(() => replay.run_back_to(point)))
-  }
+  slowest = slowest_return(edit replay, log)
+
+  // This is at the start, so it drops all the other checkpoints.
+  replay.set_speeds(Speeds { ..replay.speeds(), seed: 2 })
+  _ = replay.finish()
+  slowest_after_change = slowest_return(edit replay, log)
+
+  var changed = copy end
+  changed.set_speeds(Speeds {})
+  changed_search = time(() => {
+    _ = changed.search_back(step => step.access?.address == 1 << 20)
+  })
 
   first_search = time(() => { _ = end.search_back(step => step.access?.address == 1 << 20) })
   last = end.search_back(step => step.access is not none) else panic("each workload uses memory")
@@ -58,10 +65,23 @@ fn is_quick(name: Str, source: Str, longest_burst: Int) -> Bool {
   [
     report("the first move back", first_move, replay_time, 2.0),
     report("a thousand steps back", thousand_steps, replay_time, 1.0),
-    report("the slowest of 400 returns", slowest_return, replay_time, 0.1),
+    report("the slowest of 400 returns", slowest, replay_time, 0.1),
+    report("the same, after a change of speeds", slowest_after_change, replay_time, 0.1),
     report("a search of it all, as the first move", first_search, replay_time, 3.0),
+    report("the same, after a change of speeds", changed_search, replay_time, 3.0),
     report("a question about the last access", question, replay_time, 3.0),
   ].all(is_in_time => is_in_time)
+}
+
+// Goes back from the end to the start, in 400 moves.
+fn slowest_return(edit replay: Replay, log: RaceLog) -> Duration {
+  var slowest = 0s
+  for part in reverse 0..400 {
+    point = Point { core: 0, index: log.instruction_count(0) * part / 400 }
+    slowest = max(slowest, time(() => replay.run_back_to(point)))
+  }
+
+  slowest
 }
 
 fn time<E>(work: fn() fails E) -> Duration fails E {

@@ -1,5 +1,6 @@
 // These tests forge logs that no recording would give. Real ones are replayed in tests/.
 import ./assembler { assemble }
+import ./recording
 import ./track { Stretch }
 
 fn last_writer_wins() -> Program { Program(assemble("core r1\n store r1, 0\n halt"), [9]) }
@@ -100,4 +101,25 @@ test "a change of speeds doesn't let another core run after a fault" {
 
   expect replay.step() fails Diverged {}
   expect replay.machine == faulted
+}
+
+test "the checkpoints that a change of speeds drops are made again on the way forward" {
+  program = Program(assemble("again: add r1, r1, 1\n jump again"), [])
+  log = recording.record(program, recording.Settings { instruction_limit: 32_000 }, _ => {}).0.log
+  var replay = Replay(program, log)
+  expect replay.step() is not none and replay.step_back() is not none
+  expect replay.history?.checkpoints.size == 32
+  replay.set_speeds(Speeds { longest_burst: 65535 })
+  expect replay.history?.checkpoints.size == 1
+
+  // More changes, however close together, mustn't put them off.
+  gap = each(1, 100, 32_000)
+  while replay.step() is not none {
+    if replay.elapsed() % gap == 0 { replay.set_speeds(Speeds { seed: replay.elapsed() }) }
+  }
+
+  history = replay.history else panic("it has gone back")
+  times = history.checkpoints.map(checkpoint => checkpoint.elapsed())
+  expect times.size == 32
+  for index, time in times { expect (time - 1000 * index).abs() < 400 }
 }

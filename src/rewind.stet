@@ -22,8 +22,9 @@ pub BadRewind is Shown {
 
 // What a replay keeps in order to go back quickly. It's true wherever the replay stands.
 type History {
-  // These are in order, from the start of the run to near its end. They're `bare`, and each is
-  // shared by itself, so that a copy whose speeds change can keep just the earlier ones.
+  // These are in order, from the start of the run to near its end, or as far as the replay has been
+  // since its speeds changed. They're `bare`, and each is shared by itself, so that a copy whose
+  // speeds change can keep just the earlier ones.
   checkpoints: Frozen<List<Frozen<Replay>>>,
 
   // These undo consecutive steps, the first of which came after `undos_from` others.
@@ -209,16 +210,13 @@ fn Replay.return_to(edit self, point: Point, history: History) fails Diverged {
   self = Replay { ..scout, history }
 }
 
-// Covers the whole run and not just the part so far, since a replay doesn't make checkpoints as it
-// goes forward.
+// Covers the whole run and not just the part so far, since a replay only makes checkpoints as it
+// goes forward once its speeds have changed.
 fn Replay.new_history(self) -> History fails Diverged {
   claim if @is_under_way() { succeeds and result.is_of(@course()) }
 
   proof if @is_under_way() { reaches_earlier(@course(), 0, @elapsed()) }
-  total = @log.tracks.sum(logged => logged.instruction_count + logged.bit_count())
-
-  // A short run on a large memory is quicker to repeat than to copy many times.
-  spacing = max(total / max_checkpoints + 1, @machine.memory.size)
+  spacing = @checkpoint_spacing()
   var scout = @restarted(), checkpoints: List<Frozen<Replay>> = [Frozen.of(scout.bare())]
   while scout.state is :running {
     invariant if @is_under_way() {
@@ -232,6 +230,25 @@ fn Replay.new_history(self) -> History fails Diverged {
   }
 
   History { checkpoints: Frozen.of(checkpoints) }
+}
+
+// A change of speeds drops the later checkpoints. Each is made again as the replay passes its
+// place, so that the next move back is as quick as any other.
+fn Replay.replace_checkpoint(edit self) {
+  count = @history?.checkpoints.size else return
+  if @effort() < count * @checkpoint_spacing() { return }
+  checkpoint = Frozen.of(@bare())
+  if edit @history is some(history) {
+    history.checkpoints.edit_value(checkpoints => checkpoints.push(checkpoint))
+  }
+}
+
+// The effort between one checkpoint and the next.
+fn Replay.checkpoint_spacing(self) -> Int {
+  total = @log.tracks.sum(logged => logged.instruction_count + logged.bit_count())
+
+  // A short run on a large memory is quicker to repeat than to copy many times.
+  max(total / max_checkpoints + 1, @machine.memory.size)
 }
 
 // A copy of the latest checkpoint that's early enough.

@@ -3,6 +3,9 @@
 
 part of replay
 
+// The most steps that a replay takes between looks at whether a checkpoint is due.
+const look_period = 256
+
 // The speeds that decide the order from where the replay stands.
 pub fn Replay.speeds(self) -> Speeds { @scheduler.speeds }
 
@@ -19,14 +22,16 @@ pub fn Replay.set_speeds(edit self, speeds: Speeds) fails Diverged {
 }
 
 fn Replay.pause(edit self) {
-  if @elapsed() == @next_look { @follow_changes() } else { @plan_pause() }
+  if @elapsed() < @next_look { return @plan_pause() }
+  @follow_changes()
+  @replace_checkpoint()
 }
 
-// Makes the change that belongs here, if there is one, and plans to stop for the next.
+// Makes the change that belongs here, if there is one, and plans the next look.
 fn Replay.follow_changes(edit self) {
   changes = @changes else return
   now = @elapsed()
-  @next_look = changes.time_after(now) else Int.max_value()
+  @next_look = min((now + 1).round_up(look_period), changes.time_after(now) else Int.max_value())
   if changes.at(now) is some(speeds) { @switch_to(speeds) }
   @plan_pause()
 }

@@ -37,11 +37,19 @@ fn main() -> u8 {
   expected = replay.writer_for(load.point)?.access?.stored else load.access?.address
   check(load.access?.loaded == expected, "a load has the value that its writer stored")
 
-  // Copies share its history, so they cost no more than the new replays that they replace.
-  for edit other in replays {
+  // Copies share its history, so they cost no more than the new replays that they replace. Those
+  // whose speeds change still share the part that's behind them.
+  for seed, edit other in replays {
     other = copy replay
+    if seed % 2 == 1 { other.set_speeds(Speeds { seed }) }
     _ = other.step_back()
   }
+
+  // This replaces nearly all of its checkpoints, while the copies keep the old ones.
+  var changed = copy replay
+  changed.set_speeds(Speeds { seed: 1, rates: [1, 1, 9, 1] })
+  _ = changed.finish()
+  check(changed.machine == recording.machine, "new speeds lead to the recorded end")
 
   _ = replay.finish()
   check(replay.machine == recording.machine, "it goes on to the recorded end")
