@@ -1,8 +1,9 @@
 // Keeps many checkpoints of a replay that has a long log and a long program, but only one word of
-// memory. Neither the log nor the code ever changes, so a checkpoint shouldn't pay for them.
+// memory. Neither the log nor the code ever changes, so a checkpoint shouldn't pay for them. Nor
+// should it pay for all the changes of speeds that came before it.
 
 import racereplay { Point, Program, Replay, Settings, Speeds, assemble, record }
-import ./support/memory { resident_bytes, skip_unmeasured }
+import ./support/memory { resident, resident_bytes, skip_unmeasured }
 
 const checkpoint_count = 100
 
@@ -19,8 +20,25 @@ fn main() -> u8 {
     checkpoints.push(copy replay)
   }
 
-  after = resident_bytes() else panic("it could be read before")
-  each_bytes = (after - before) / checkpoints.size
+  each_bytes = (resident() - before) / checkpoints.size
   Console.print("the log takes {log_bytes} bytes, and each checkpoint {each_bytes}")
-  if each_bytes < log_bytes / 10 { 0 } else { 1 }
+
+  before_changes = resident()
+  for seed in 0..500_000 { change_and_step(edit replay, seed) }
+  changes_bytes = resident() - before_changes
+  for seed in 1..=checkpoint_count {
+    change_and_step(edit replay, seed)
+    checkpoints.push(copy replay)
+  }
+
+  // A value is freed after its last use, so the checkpoints have to be used after they're measured.
+  more_bytes = resident() - before_changes - changes_bytes
+  changed_bytes = more_bytes / checkpoints.count(kept => kept.speeds() != Speeds {})
+  Console.print("the changes take {changes_bytes} bytes, and each checkpoint {changed_bytes}")
+  if each_bytes < log_bytes / 10 and changed_bytes < changes_bytes / 100 { 0 } else { 1 }
+}
+
+fn change_and_step(edit replay: Replay, seed: Int) {
+  replay.set_speeds(Speeds { seed })
+  _ = replay.step()
 }

@@ -3,7 +3,7 @@
 
 import racereplay { Point, Program, Replay, Settings, Speeds, assemble, record }
 import ../bench/main as bench { Workload }
-import ./support/memory { peak_bytes, resident_bytes, skip_unmeasured }
+import ./support/memory { peak_bytes, resident, resident_bytes, skip_unmeasured }
 
 const word_count = 1 << 20
 const memory_bytes = 4 * word_count
@@ -61,8 +61,6 @@ fn main() -> u8 {
   )
   0
 }
-
-fn resident() -> Int { resident_bytes() else panic("it could be read before") }
 
 fn check(holds: Bool, what: Str) {
   Console.print(what)

@@ -4,6 +4,8 @@ import io
 
 pub fn resident_bytes() -> Int? { status_bytes("VmRSS:") }
 
+pub fn resident() -> Int { resident_bytes() else panic("it could be read before") }
+
 pub fn peak_bytes() -> Int? { status_bytes("VmHWM:") }
 
 // Marks the script as skipped, and returns its exit code.
