@@ -5,7 +5,9 @@ import ./machine { Access, CoreId, Point, Program, Step }
 import ./race_log { RaceLog }
 import ./recorder { Recorder }
 import ./recording { Settings, record }
-import ./replay { Replay, course_keeps_to_log, point_has_one_time, step_keeps_course }
+import ./replay {
+  Replay, course_keeps_to_log, past_is_the_same, point_has_one_time, step_keeps_course,
+}
 import ./run { Run, end_has_run, has_run, points_are_in_order }
 import ./scheduler { Speeds }
 
@@ -92,18 +94,24 @@ pub type Move =
   | run_back_to(Point)
   | search_back(u32)
 
+pub type Action = move(Move) | set_speeds(Speeds)
+
 // Two replays that start alike, and make any moves, are alike whenever they've come as far or stand
 // before the same instruction. One of them may have only gone forward, and the log may be forged.
+// They may start from any place, after any changes of speeds.
 pub fn moves_change_nothing(
   program: Program,
   log: RaceLog,
   speeds: Speeds,
+  actions: [Action],
   moves: [Move],
   other_moves: [Move],
 ) -> ProofOnly<Bool> {
   claim if succeeds { result }
 
-  var replay = Replay(program, copy log, speeds), other = copy replay
+  var replay = Replay(program, copy log, speeds)
+  act(edit replay, actions)
+  var other = copy replay
   make_moves(edit replay, moves)
   make_moves(edit other, other_moves)
   spec is_at_same_point =
@@ -124,17 +132,55 @@ pub fn moves_change_nothing(
   proof_only(if are_level { had_same_machine and next == other_next })
 }
 
-// After any moves, stepping back returns the step that was just taken, and undoes it.
-pub fn step_back_undoes_step(
+// A change of speeds leaves the past alone. Wherever a replay goes after it, at any earlier place
+// it has the machine, the speeds and the next step of a copy that wasn't changed.
+pub fn change_keeps_the_past(
   program: Program,
   log: RaceLog,
   speeds: Speeds,
+  actions: [Action],
+  new_speeds: Speeds,
   moves: [Move],
+  other_moves: [Move],
 ) -> ProofOnly<Bool> {
   claim if succeeds { result }
 
   var replay = Replay(program, copy log, speeds)
+  act(edit replay, actions)
+  var other = copy replay
+  changed_at = replay.elapsed()
+  replay.set_speeds(new_speeds)
   make_moves(edit replay, moves)
+  make_moves(edit other, other_moves)
+  spec are_level = not replay.has_diverged()
+    and not other.has_diverged()
+    and replay.elapsed() == other.elapsed()
+    and replay.elapsed() < changed_at
+  proof if are_level {
+    past_is_the_same(replay.course(), other.course(), changed_at, new_speeds, replay.elapsed())
+  }
+
+  spec were_alike = replay.machine == other.machine and replay.speeds() == other.speeds()
+
+  proof step_keeps_course(replay)
+  proof step_keeps_course(other)
+  next = replay.step()
+  other_next = other.step()
+  proof_only(if are_level { were_alike and next == other_next })
+}
+
+// After any moves and changes of speeds, stepping back returns the step that was just taken, and
+// undoes it.
+pub fn step_back_undoes_step(
+  program: Program,
+  log: RaceLog,
+  speeds: Speeds,
+  actions: [Action],
+) -> ProofOnly<Bool> {
+  claim if succeeds { result }
+
+  var replay = Replay(program, copy log, speeds)
+  act(edit replay, actions)
   spec before = replay
   proof step_keeps_course(replay)
   step = replay.step() else return proof_only(true)
@@ -142,20 +188,47 @@ pub fn step_back_undoes_step(
   proof_only(undone == step and replay.machine == before.machine)
 }
 
-// After any moves, a recording's replay names the last step to store to an instruction's word
-// before it in the recorded run. It also still goes on to the recorded end.
+// After any moves and changes of speeds, a recording's replay accepts another change, and its next
+// step is a recorded one, with the same load, store and interrupt.
+pub fn any_speeds_give_recorded_steps(
+  program: Program,
+  settings: Settings,
+  speeds: Speeds,
+  actions: [Action],
+  new_speeds: Speeds?,
+) -> ProofOnly<Bool> {
+  claim succeeds and result
+
+  (recording, run) = record(program, settings, _ => {})
+  var replay = Replay(program, copy recording.log, speeds)
+  act(edit replay, actions)
+  spec before = replay.machine
+  if new_speeds is some(given) { replay.set_speeds(given) }
+  spec is_untouched = replay.machine == before
+  next = replay.step()
+  spec is_recorded = if next is some(step) {
+    run.steps.has(step)
+  } else {
+    replay.machine == recording.machine
+  }
+
+  proof_only(is_untouched and is_recorded)
+}
+
+// After any moves and changes of speeds, a recording's replay names the last step to store to an
+// instruction's word before it in the recorded run. It also still goes on to the recorded end.
 pub fn writer_and_end_are_recorded(
   program: Program,
   settings: Settings,
   speeds: Speeds,
-  moves: [Move],
+  actions: [Action],
   point: Point,
 ) -> ProofOnly<Bool> {
   claim succeeds and result
 
   (recording, run) = record(program, settings, _ => {})
   var replay = Replay(program, copy recording.log, speeds)
-  make_moves(edit replay, moves)
+  act(edit replay, actions)
   writer = replay.writer_for(point) catch _ { none }
   spec is_recorded = every time: Int {
     if run.has_point_at(point, time) and run.steps[time].access is some(access) {
@@ -165,6 +238,28 @@ pub fn writer_and_end_are_recorded(
 
   _ = replay.finish()
   proof_only(is_recorded and replay.machine == recording.machine)
+}
+
+// Goes on after an action that's refused.
+fn act(edit replay: Replay, actions: [Action]) {
+  claim is_as_sound_as(replay, old replay)
+
+  for action in actions {
+    invariant is_as_sound_as(replay, old replay)
+
+    match action {
+      :move(move) => make_moves(edit replay, [move])
+      :set_speeds(speeds) => replay.set_speeds(speeds) catch _ {}
+    }
+  }
+}
+
+spec fn is_as_sound_as(replay: Replay, earlier: Replay) -> Bool {
+  if earlier.is_on_course() {
+    replay.is_on_course() and every run: Run {
+      if earlier.is_of(run) and earlier.follows(run) { replay.is_of(run) and replay.follows(run) }
+    }
+  }
 }
 
 // Goes on after a move that's refused.

@@ -1,7 +1,7 @@
 // Runs a program again from its log. The cores run at new speeds, except that each stretch waits
 // for those with a lower order.
 
-part rewind, speeds, writer, proofs/replay, proofs/rewind
+part rewind, speeds, writer, proofs/replay, proofs/rewind, proofs/speeds
 
 import ./machine {
   Backup, CoreId, Machine, Outcome, Point, Program, Step, backup_covers_step, core_count, per_core,
@@ -84,8 +84,8 @@ pub type Replay {
   claim every pub method except [step_back, run_back_to, search_back] { @still_follows(old self) }
 
   // This says more than those two (`course_keeps_to_log`). `step` defines the course, so it has the
-  // lemma `step_keeps_course` instead.
-  claim every pub method except [step] { @keeps_course(old self) }
+  // lemma `step_keeps_course` instead. `set_speeds` claims just how it changes the course.
+  claim every pub method except [step, set_speeds] { @keeps_course(old self) }
 
 pub fn Replay.new(program: Program, take log: RaceLog, speeds: Speeds = Speeds {}) -> Replay
     fails WrongProgram | Diverged {
@@ -134,10 +134,23 @@ fn start(program: Program, log: Frozen<RaceLog>, speeds: Speeds) -> Replay fails
 }
 
 // This replay as it was before its first step.
-fn Replay.restarted(self) -> Replay fails Diverged { @resumed(start(@program, @log, @speeds())) }
+fn Replay.restarted(self) -> Replay fails Diverged {
+  claim if @course().reaches(0) { succeeds and @course().has(result) and result.elapsed() == 0 }
+  claim if succeeds { result.machine.is_start_of(@program) }
+  claim every run: Run {
+    if @is_of(run) { succeeds and result.follows(run) }
+  }
+
+  proof starts_at_any_speeds(@course(), @speeds())
+  @resumed(start(@program, @log, @speeds()))
+}
 
 // This replay as it is at a checkpoint, from where it will make the same changes of speeds.
 fn Replay.resumed(self, take checkpoint: Replay) -> Replay {
+  claim result.machine == old checkpoint.machine and result.still_follows(old checkpoint)
+  claim if @course().has_checkpoint(old checkpoint) { @course().has(result) }
+
+  proof if @course().has_checkpoint(checkpoint) { replay_at(@course(), checkpoint.elapsed()) }
   checkpoint.changes = @changes
   checkpoint.follow_changes()
   checkpoint
@@ -155,7 +168,8 @@ pub inline fn Replay.step(edit self) -> Step? fails Diverged {
 
   claim if succeeds { result?.point == (old self).next_point() }
   claim if succeeds and result is none { identical(self, old self) }
-  claim identical(@course(), (old self).course()) and identical(@history, old @history)
+  claim identical(@course(), (old self).course())
+  claim if old @changes is none { identical(@history, old @history) }
 
   // Once it has diverged, every step fails.
   claim fails == (@state is :diverged)

@@ -218,11 +218,14 @@ fn Replay.new_history(self) -> History fails Diverged {
   proof if @is_under_way() { reaches_earlier(@course(), 0, @elapsed()) }
   spacing = @checkpoint_spacing()
   var scout = @restarted(), checkpoints: List<Frozen<Replay>> = [Frozen.of(scout.bare())]
+  proof makes_checkpoint(@course(), scout)
   while scout.state is :running {
     invariant if @is_under_way() {
-      @course().has(scout) and every checkpoint in checkpoints { @course().has(checkpoint.value) }
+      @course().has(scout)
+        and every checkpoint in checkpoints { @course().has_checkpoint(checkpoint.value) }
     }
 
+    proof makes_checkpoint(@course(), scout)
     if scout.effort() >= checkpoints.size * spacing { checkpoints.push(Frozen.of(scout.bare())) }
 
     // If the log diverges further on, the replay will fail when it gets there itself.
@@ -235,6 +238,8 @@ fn Replay.new_history(self) -> History fails Diverged {
 // A change of speeds drops the later checkpoints. Each is made again as the replay passes its
 // place, so that the next move back is as quick as any other.
 fn Replay.replace_checkpoint(edit self) {
+  claim identical(self, Replay { ..old self, history: @history }) and @has_history_of(old self)
+
   count = @history?.checkpoints.size else return
   if @effort() < count * @checkpoint_spacing() { return }
   checkpoint = Frozen.of(@bare())
@@ -260,6 +265,12 @@ fn History.last_where(self, is_early_enough: fn(Replay) -> Bool) -> Replay {
 // Drops what a change of speeds at this time makes untrue. A checkpoint at just that time can stay,
 // since resuming it makes the change.
 fn History.forget_after(edit self, time: Int) {
+  claim every course: Course {
+    if (old self).is_of(course) { @is_of(course) }
+  }
+
+  claim @ends_by(time)
+
   @checkpoints.edit_value(checkpoints => checkpoints.retain(kept => kept.elapsed() <= time))
   earlier_count = max(0, time - @undos_from)
   @undos.edit_value(undos => undos.truncate(earlier_count))
@@ -272,31 +283,24 @@ fn Replay.bare(self) -> Replay {
 
 // Replaces a history's undos by those for the latest steps.
 fn Replay.with_undos(self, history: History) -> History fails Diverged {
-  claim if @is_under_way() and history.is_of(@course()) { succeeds and result.is_of(@course()) }
+  spec is_ready = @is_under_way() and history.is_of(@course())
+  claim if is_ready { succeeds and result.is_of(@course()) }
 
   end = @elapsed()
   from = max(0, end - undo_count)
   var scout = @resumed(history.last_where(earlier => earlier.elapsed() <= from))
   var undos = List<Undo>()
+  proof if is_ready { reaches_earlier(@course(), from, end) }
   scout.skip(from - scout.elapsed())
   for time in from..end {
     invariant undos.size == time - from
-    invariant every course: Course {
-      if history.is_of(course) and course.reaches(end) {
-        course.has(scout)
-          and scout.elapsed() == time
-          and every index, undo in undos { course.has_undo(from + index, undo) }
-      }
+    invariant if is_ready {
+      @course().has(scout)
+        and scout.elapsed() == time
+        and every index, undo in undos { @course().has_undo(from + index, undo) }
     }
 
-    prove every course: Course {
-      if course.has(scout) and course.reaches(end) and scout.elapsed() < end {
-        course.reaches(scout.elapsed() + 1)
-      }
-    } by {
-      reaches_earlier(course, scout.elapsed() + 1, end)
-    }
-
+    proof if is_ready { reaches_earlier(@course(), time + 1, end) }
     undos.push(scout.step_with_undo())
   }
 
@@ -330,6 +334,7 @@ fn Replay.undo(edit self, undo: Undo) {
 
   proof if @is_under_way() and time >= 0 and course.has_undo(time, undo) {
     replay_at(course, time)
+    change_is_made(course, time)
     if course.at(time) is some(before) { step_changes_little(before) }
   }
 
@@ -370,18 +375,26 @@ fn Replay.skip(edit self, count: Size) fails Diverged {
 
 // The rest of this file is for proofs.
 
-// All that decides a replay's steps.
-internal spec data Course { program: Program, log: Frozen<RaceLog>, speeds: Speeds }
-
-internal spec fn Replay.course(self) -> Course {
-  Course { program: @program, log: @log, speeds: @scheduler.speeds }
+// All that decides a replay's steps. The speeds are those that it starts with.
+internal spec data Course {
+  program: Program,
+  log: Frozen<RaceLog>,
+  speeds: Speeds,
+  changes: SpeedChanges?,
 }
 
-// A replay that has only gone forward, after this many steps.
+internal spec fn Replay.course(self) -> Course {
+  speeds = (if @changes is some(changes) { changes.given_at(0) } else { none }) else @speeds()
+  Course { program: @program, log: @log, speeds, changes: @changes }
+}
+
+// A bare replay that has only gone forward, after this many steps and any change that follows them.
 internal spec fn Course.at(self, time: Int) -> Replay? {
   decreases time
 
-  if time <= 0 { @first() } else { next_of(try @at(time - 1))?.0 }
+  if time <= 0 { return @first() }
+  (next, _) = try next_of(try @at(time - 1))
+  next.with_change(@change_at(time))
 }
 
 spec fn Course.first(self) -> Replay? {
@@ -412,8 +425,7 @@ fn stepped(replay: Replay) -> (Replay, Step)? {
 // Whether a replay is just as one would be that had only gone forward, and its history is true.
 internal spec fn Replay.is_on_course(self) -> Bool {
   @has_diverged()
-    or (@course().has(Replay { ..self, history: none })
-      and if @history is some(history) { history.is_of(@course()) })
+    or (@course().has(self) and if @history is some(history) { history.is_of(@course()) })
 }
 
 internal spec fn Replay.is_under_way(self) -> Bool { @is_on_course() and not @has_diverged() }
@@ -425,7 +437,16 @@ internal spec fn Replay.keeps_course(self, earlier: Replay) -> Bool {
 }
 
 spec fn Course.has(self, replay: Replay) -> Bool {
-  @at(replay.elapsed()) is some(there) and identical(there, replay)
+  @at(replay.elapsed()) is some(there)
+    and identical(there, replay.bare())
+    and identical(replay.course(), self)
+    and replay.has_plan()
+}
+
+// A checkpoint may be from before the change that was made at its own time.
+spec fn Course.has_checkpoint(self, checkpoint: Replay) -> Bool {
+  @at(checkpoint.elapsed()) is some(there)
+    and identical(there, checkpoint.with_change(@change_at(checkpoint.elapsed())))
 }
 
 spec fn Course.reaches(self, time: Int) -> Bool { time >= 0 and @at(time) is not none }
@@ -435,7 +456,7 @@ spec fn Course.goes_on_from(self, replay: Replay, end: Int) -> Bool {
   if @has(replay) {
     if next_of(replay) is some((next, step)) {
       @has(next) and next.elapsed() == replay.elapsed() + 1 and @step_at(replay.elapsed()) == step
-    } else {
+    } else if stepped(replay) returns _ {
       end <= replay.elapsed() or not @reaches(end)
     }
   }
@@ -464,8 +485,23 @@ spec fn Course.has_no_match(self, from: Int, end: Int, matches: fn(Step) -> Bool
 
 spec fn History.is_of(self, course: Course) -> Bool {
   @undos_from >= 0
-    and every checkpoint in @checkpoints { course.has(checkpoint.value) }
+    and every checkpoint in @checkpoints { course.has_checkpoint(checkpoint.value) }
     and every index, undo in @undos { course.has_undo(@undos_from + index, undo) }
+}
+
+// Whether the history is an earlier replay's, but for checkpoints of this one.
+spec fn Replay.has_history_of(self, earlier: Replay) -> Bool {
+  history = @history else return true
+  earlier.history is some(before)
+    and identical(history, History { ..before, checkpoints: history.checkpoints })
+    and every index, checkpoint in history.checkpoints {
+      identical(checkpoint.value, before.checkpoints.get(index)?.value else @bare())
+    }
+}
+
+spec fn History.ends_by(self, time: Int) -> Bool {
+  every checkpoint in @checkpoints { checkpoint.elapsed() <= time }
+    and (@undos.size == 0 or @undos_from + @undos.size <= time)
 }
 
 spec fn Course.has_undo(self, time: Int, undo: Undo) -> Bool {

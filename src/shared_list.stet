@@ -3,10 +3,16 @@
 
 const chunk_size = 256
 
-// Every chunk but the last is full.
 pub type SharedList<T: Owned + Copy> { chunks: Frozen<List<Frozen<List<T>>>> }
+  claim every at, chunk in @chunks {
+    chunk.size == chunk_size or (at == @chunks.size - 1 and chunk.size < chunk_size)
+  }
 
-pub fn SharedList.new() -> SharedList<T> { SharedList { chunks: Frozen.of([]) } }
+pub fn SharedList.new() -> SharedList<T> {
+  claim result.size() == 0
+
+  SharedList { chunks: Frozen.of([]) }
+}
 
 pub fn SharedList.size(self) -> Int {
   last = @chunks.last() else return 0
@@ -14,12 +20,16 @@ pub fn SharedList.size(self) -> Int {
 }
 
 pub fn SharedList.get(self, index: Size) -> read T? {
+  claim (result is not none) == (index < @size())
+
   (try @chunks.get(index / chunk_size)).get(index % chunk_size)
 }
 
 // Replaces all the items from an index on by one.
 pub fn SharedList.end_with(edit self, index: Size, take item: T) {
   require index <= @size()
+  claim @size() == index + 1 and identical(@get(index), some(old item))
+  claim every earlier in 0..index { identical(@get(earlier), (old self).get(earlier)) }
 
   last = index / chunk_size
   @chunks.edit_value(chunks => {

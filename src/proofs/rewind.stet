@@ -10,8 +10,9 @@ pub proof fn step_keeps_course(replay: Replay) {
       and replay.course().step_at(replay.elapsed()) == step
   }
 
-  step_ignores_history(replay)
-  goes_on(replay.course(), Replay { ..replay, history: none }, 0)
+  goes_on(replay.course(), replay, 0)
+  step_adds_checkpoint(replay)
+  if next_of(replay) is some((next, _)) { makes_checkpoint(replay.course(), next) }
 }
 
 // So the moves back also keep all that the forward ones claim about the log and its run.
@@ -25,13 +26,31 @@ pub proof fn course_keeps_to_log(replay: Replay) {
   replay_at(replay.course(), replay.elapsed())
 }
 
-proof fn step_ignores_history(replay: Replay) {
-  spec bare = Replay { ..replay, history: none }
+// A step ignores the history. It's a bare replay's step, and then the change that belongs there.
+proof fn step_is_bare_step(replay: Replay) {
+  require replay.has_plan()
   claim if next_of(replay) is some((next, step)) {
-    next_of(bare) is some((bare_next, bare_step))
-      and identical(bare_next, Replay { ..next, history: none })
+    next_of(replay.bare()) is some((bare_next, bare_step))
+      and identical(next.bare(), bare_next.with_change(replay.course().change_at(next.elapsed())))
       and bare_step == step
+  } else if stepped(replay) returns _ {
+    next_of(replay.bare()) is none
   }
+
+  step_counts(replay)
+  step_counts(replay.bare())
+}
+
+proof fn step_keeps_plan(replay: Replay) {
+  require replay.has_plan()
+  claim if next_of(replay) is some((next, _)) { next.has_plan() }
+
+  step_counts(replay)
+}
+
+// All that a step can add to the history is a checkpoint of where it ends.
+proof fn step_adds_checkpoint(replay: Replay) {
+  claim if next_of(replay) is some((next, _)) { next.has_history_of(replay) }
 }
 
 proof fn step_counts(replay: Replay) {
@@ -50,8 +69,10 @@ proof fn replay_at(course: Course, time: Int) {
   decreases time
   claim course.at(time) is some(replay)
     and replay.elapsed() == time
-    and identical(replay.course(), course)
-    and replay.history is none
+    and identical(replay.program, course.program)
+    and identical(replay.log, course.log)
+    and (course.changes is not none or replay.speeds() == course.speeds)
+    and identical(replay.bare(), replay)
     and not replay.has_diverged()
     and replay.keeps_to_log()
     and every run: Run {
@@ -74,6 +95,13 @@ proof fn reaches_earlier(course: Course, earlier: Int, time: Int) {
 
 proof fn goes_on(course: Course, replay: Replay, end: Int) {
   claim course.goes_on_from(replay, end)
+
+  if not course.has(replay) { return }
+  step_is_bare_step(replay)
+  step_keeps_plan(replay)
+  if replay.elapsed() < end and course.reaches(end) {
+    reaches_earlier(course, replay.elapsed() + 1, end)
+  }
 
   step_counts(replay)
 }
@@ -114,7 +142,9 @@ proof fn cores_move_on(course: Course, earlier: Int, time: Int, point: Point) {
 proof fn steps_toward(course: Course, replay: Replay, end: Int, point: Point) {
   require course.has(replay), not has_run(replay.machine, point), replay.next_point() != point
   require end >= 0, course.at(end) is some(later) and has_run(later.machine, point)
-  claim next_of(replay) is some((next, _)) and course.has(next) and not has_run(next.machine, point)
+  claim if stepped(replay) returns _ {
+    next_of(replay) is some((next, _)) and course.has(next) and not has_run(next.machine, point)
+  }
 
   if end <= replay.elapsed() { cores_move_on(course, end, replay.elapsed(), point) }
   goes_on(course, replay, end)
@@ -125,7 +155,7 @@ proof fn steps_toward(course: Course, replay: Replay, end: Int, point: Point) {
 proof fn step_changes_little(replay: Replay) {
   spec core = replay.turn.core
 
-  require replay.keeps_to_log()
+  require replay.keeps_to_log(), replay.changes is none
 
   claim if next_of(replay) is some((next, _)) {
     replay.state is :running
