@@ -245,8 +245,6 @@ fn act(edit replay: Replay, actions: [Action]) {
   claim is_as_sound_as(replay, old replay)
 
   for action in actions {
-    invariant is_as_sound_as(replay, old replay)
-
     match action {
       :move(move) => make_moves(edit replay, [move])
       :set_speeds(speeds) => replay.set_speeds(speeds) catch _ {}

@@ -70,8 +70,8 @@ pub type Replay {
   // This is none until the speeds are first changed.
   changes: SpeedChanges? = none,
 
-  // The time at which it next has to look at those, and how much of the turn will be left then, or
-  // 0 if the turn ends first. So a step only has one test to make, for both.
+  // How many steps will have run when it next has to look at those, and how much of the turn will
+  // be left then, or 0 if the turn ends first. So a step makes one test, for a look or a new turn.
   next_look: Int = 0,
   pause_at: Size = 0,
 

@@ -206,7 +206,6 @@ fn Replay.return_to(edit self, point: Point, history: History) fails Diverged {
     if scout.step() is none { panic("this step has been run before") }
   }
 
-  proof if is_ready { replay_at(@course(), scout.elapsed()) }
   self = Replay { ..scout, history }
 }
 

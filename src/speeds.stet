@@ -40,6 +40,7 @@ pub fn Replay.set_speeds(edit self, speeds: Speeds) fails Diverged {
   @follow_changes()
 }
 
+// Runs at the end of each turn, and part way through one if that's when it has to look.
 fn Replay.pause(edit self) {
   spec before = old self
   claim identical(@changes, before.changes) and @has_history_of(before)
@@ -104,6 +105,7 @@ spec fn Replay.has_no_change_before_look(self, changes: SpeedChanges, from: Int)
   every time in from..@next_look { changes.given_at(time) is none }
 }
 
+// What `switch_to` leaves. The new turn doesn't depend on the old one, or on the old speeds.
 spec fn Replay.with_change(self, change: Speeds?) -> Replay {
   opaque
 

@@ -3,10 +3,6 @@
 
 part of replay
 
-proof fn second_change_stands(replay: Replay, first: Speeds?, second: Speeds) {
-  claim identical(replay.with_change(first).with_change(second), replay.with_change(second))
-}
-
 // A change before the first step is like starting with those speeds.
 proof fn change_at_start(course: Course, other: Course) {
   require identical(course.program, other.program), identical(course.log, other.log)
@@ -26,7 +22,6 @@ proof fn starts_at_any_speeds(course: Course, speeds: Speeds) {
 
   change_at_start(other, course)
   change_at_start(course, other)
-  if other.reaches(0) { replay_at(other, 0) }
 }
 
 // Making a change again, in its own place, does nothing.
@@ -36,12 +31,7 @@ proof fn change_is_made(course: Course, time: Int) {
     identical(there.with_change(course.change_at(time)), there)
   }
 
-  speeds = course.change_at(time) else return
-  if time == 0 {
-    change_at_start(course, course)
-  } else if course.at(time - 1) is some(before) and next_of(before) is some((next, _)) {
-    second_change_stands(next, speeds, speeds)
-  }
+  if time == 0 { change_at_start(course, course) }
 }
 
 proof fn makes_checkpoint(course: Course, replay: Replay) {
@@ -75,10 +65,6 @@ proof fn branches_here(course: Course, other: Course, time: Int, speeds: Speeds)
   } else {
     past_is_the_same(course, other, time, speeds, time - 1)
   }
-
-  if other.at(time - 1) is some(before) and next_of(before) is some((next, _)) {
-    second_change_stands(next, other.change_at(time), speeds)
-  }
 }
 
 proof fn checkpoint_stays_true(
@@ -97,7 +83,6 @@ proof fn checkpoint_stays_true(
 
   if earlier == time {
     branches_here(course, other, time, speeds)
-    second_change_stands(checkpoint, other.change_at(time), speeds)
   } else {
     past_is_the_same(course, other, time, speeds, earlier)
     change_is_made(course, earlier)
@@ -119,6 +104,7 @@ proof fn history_stays_true(
     checkpoint_stays_true(checkpoint.value, course, other, time, speeds)
   }
 
+  // Each undo that's left is of a step before the change.
   prove every index, undo in history.undos {
     course.has_undo(history.undos_from + index, undo)
   } by {
