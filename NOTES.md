@@ -34,6 +34,6 @@
 - A replay that has diverged fails every later step, change of speeds and move back, whatever point it's given. One that hasn't yet can go back or change its speeds, even if its log diverges further on. No change lets it run on after a fault.
 - An instruction's writer is the last step before it that stored to its word, on any core or in a handler. An atomic instruction is never its own writer.
 - Asking for a writer checks the whole log, so it fails on any log that diverges, even after that instruction. The replay that was asked is left as it was.
-- For 200 million instructions on a million words, the first move back takes at most two replays' time. After it, going back to any instruction takes under a tenth of one, and a thousand steps back under one. A search or a question takes at most three. All this needs under 300 MB more, and a replay that only goes forward pays for none of it. That holds after a change of speeds too.
-- A replay whose speeds are never changed pays nothing for being able to change them.
+- For 200 million instructions on a million words, the first move back takes at most two replays' time. After it, going back to any instruction takes under a tenth of one, and a thousand steps back under one. A search or a question takes at most three. All this needs under 300 MB more, and a replay that only goes forward pays for none of it. That holds after a change of speeds too, though a changed copy of a replay that has gone back needs that memory again for the part that it goes on to run.
+- A replay whose speeds are never changed is as fast as if they couldn't be, and keeps no list of changes.
 - Logs are saved in version 2 of the format. One of version 1 is still read and replayed, and stays version 1 if it's saved again.

@@ -1,5 +1,5 @@
 # racereplay
-A Stet package that runs program bytes on four invented cores at randomly varying speeds, and keeps a small log of how they raced. From that log it replays the run at any other speeds, stops at any instruction, and goes backwards from a failure. Every load returns the same value, and every interrupt comes at the same instruction.
+A Stet package that runs program bytes on four invented cores at randomly varying speeds, and keeps a small log of how they raced. From that log it replays the run at any other speeds, changes them part way through, stops at any instruction, and goes backwards from a failure. Every load returns the same value, and every interrupt comes at the same instruction.
 
     stet add PATH_TO_THIS_FOLDER lab/racereplay
 
@@ -32,6 +32,11 @@ fn main() {
   Console.print("core {store.point.core} overwrote core {writer.point.core}'s store")
   replay.run_back_to(writer.point)
   Console.print("before that, word 0 held {replay.machine.memory[0]}")
+
+  // From here on, let core 3 run as far ahead as the log allows. It has to wait for that store.
+  replay.set_speeds(Speeds { ..replay.speeds(), rates: [1, 1, 1, 65535] })
+  next = replay.next_point() else return
+  Console.print("at the rates {replay.speeds().rates}, core {next.core} still goes next")
 }
 ```
 
@@ -41,6 +46,7 @@ That run loses an update, so it prints:
     recorded 3, replayed 3
     core 3 overwrote core 0's store
     before that, word 0 held 2
+    at the rates [1, 1, 1, 65535], core 0 still goes next
 
 The demo hunts for a bug in a lock (demo/bank.asm), which first shows in the 468th run. That run's log takes 83 bytes, for 16,093 instructions. The demo starts at its failure, and follows the bad value back to the lost deposit, without knowing the balance's address.
 
@@ -56,6 +62,8 @@ The demo hunts for a bug in a lock (demo/bank.asm), which first shows in the 468
 | `log.to_bytes()`, `RaceLog.from_bytes(bytes)` | Save and read a log. Keep the program too, since the log doesn't hold it. |
 | `log.stretches(core)`, `interrupts(core)`, `instruction_count(core)` | Show what's in a log. |
 | `Replay(program, log, speeds)` | Starts a replay. Copy one to make a checkpoint, which shares all but the machine's state, and can go back past where it was made. |
+| `replay.set_speeds(speeds)` | Goes at new speeds from here on. It drops the rest of the burst and picks the next core afresh, but runs nothing. It fails if the replay has diverged. |
+| `replay.speeds()` | Returns the speeds that it's going at, where it stands. |
 | `replay.step()`, `next_point()` | Run the next instruction, or name it. |
 | `replay.run_to(point)` | Stops just before an instruction. A `Point` is a core, and how many instructions that core ran before it. |
 | `replay.run_until(test)` | Stops just after a step that passes a test, as a watchpoint does. |
@@ -119,27 +127,32 @@ The first move back runs the whole log once more, and keeps up to 32 checkpoints
 | `search_back` through the whole run | 2 to 2.6, as the first move |
 | `writer_for` | up to 2.6 |
 
+A change of speeds stays at its place in the run (src/speeds.stet). A replay that goes back past it has the earlier speeds, and makes the change again when it gets there, so it takes the same steps. A new change drops any that lay ahead, and the checkpoints too. Those are made again on the way forward, so the times above still hold, but a copy that's changed then has its own. Each change takes 32 bytes, which copies share, and about 0.2 µs whenever it's made or made again.
+
 ## What's proved
-These hold for every program, every setting and any replay speeds. src/proved.stet states the first three, on the package's own calls.
+These hold for every program, every setting and any replay speeds. src/proved.stet states the first four, on the package's own calls.
 - **A replay is exact.** A recording's log, saved and read back, is accepted and never diverges. The replay takes each recorded step once and no other, with the same load, store and interrupt, and ends with the recorded machine.
 - **It can stop before any recorded instruction.** Memory then holds the value that the instruction loaded when it was recorded, and the replay still goes on to the recorded end. `run_to` only refuses a point that has passed or isn't in the log, and then changes nothing.
-- **The writer is the recorded one,** whatever moves came before. `writer_for` returns the last step of the recording that stored to the word before that instruction, and refuses one that made no access. No mix of moves makes a recording's replay diverge, or changes its end.
+- **Changing the speeds keeps it exact.** After any mix of moves and changes, a recording's replay accepts another change, its next step is a recorded one with the same load, store and interrupt, and it ends with the recorded machine.
+- **The writer is the recorded one,** whatever moves and changes came before. `writer_for` returns the last step of the recording that stored to the word before that instruction, and refuses one that made no access. No mix of moves makes a recording's replay diverge, or changes its end.
 - **A real conflict is never missed.** If two cores access the same word in a recording, and one of them writes, the log gives the earlier access the lower order. The log also has each core's number of instructions, and says rightly which of them were interrupted (src/recording.stet).
 - **A step reports all that it reads and changes** outside its own core. It would do just the same if every other word and core were different (src/machine.stet).
 - **Nothing is lost in packing or saving.** A track gives back the stretches and interrupts that were written, and `from_bytes` undoes `to_bytes` (src/track.stet, src/race_log.stet).
 
 These hold for any log, even a forged one:
 - A replay runs an instruction only if the log has it and no core's next one has a lower order, and interrupts just where the log says. Nothing runs after a fault. It ends without an error only if it has run the whole log and the final hash matches. Once it has diverged, every step fails (src/replay.stet).
-- **Going back is exact.** After any mix of moves, a replay that hasn't diverged has the machine and the next step of one that only went forward to there (src/proved.stet). `step_back` undoes the last step and returns it, `run_back_to` stops before its point, and `search_back` stops before the latest step that passes its test. They only fail for the reasons above or if the replay has already diverged, and then change nothing (src/rewind.stet).
+- **Going back is exact.** After any mix of moves and changes of speeds, a replay that hasn't diverged has the machine and the next step of one that only went forward to there, with the changes that still stand (src/proved.stet, src/rewind.stet). `step_back` undoes the last step and returns it, `run_back_to` stops before its point, and `search_back` stops before the latest step that passes its test. They only fail for the reasons above or if the replay has already diverged, and then change nothing (src/rewind.stet).
+- **A change of speeds leaves the machine and the past alone.** `set_speeds` runs nothing, and `speeds` then returns what it was given. At every earlier place, the replay still has the machine, the speeds and the next step that it had. It fails only if the replay has diverged, and then changes nothing (src/speeds.stet, src/proved.stet).
 - No bytes can make `from_bytes` panic or hang.
 
 **Where the proofs stop.** Apart from that last one, they're about calls that return, so they don't show that recording or replaying never panics or hangs. They compare a replay with its recording, and not with the instruction table above. They rely on the claims of Stet's own libraries. A closure for `record_watching`, `run_until` or `search_back` is only covered if it's one that this package passes.
 
 These are only tested:
-- That recording, replaying and going back don't panic, and that they end. Random racing programs are also compared with a full trace, step by step, and in the order that `record_watching` reports.
+- That recording, replaying, changing speeds and going back don't panic, and that they end. Random racing programs are also compared with a full trace, step by step, and in the order that `record_watching` reports.
 - Each instruction's effect, the assembler, and that recording follows its settings and replay its speeds.
+- That the order after a change depends only on the new speeds and on how far each core has run. It's compared with a plain model that's told nothing else but the log (tests/speeds.tests).
 - That a watchpoint stops at the first match, that a search back only asks about steps that have run, and that `writer_for` fails on any log that diverges.
-- The size of the log, and that a checkpoint doesn't copy the log or the code (test/checkpoints.stet).
+- The size of the log, and that a checkpoint doesn't copy the log, the code or all the changes of speeds (test/checkpoints.stet).
 - The memory and the time that going back takes (test/long_run.stet, and slow/going_back.stet, which is run by hand).
 - That the checks below notice a change to the log, the code, the starting memory or the final state.
 - That logs saved by earlier releases still replay (tests/saved.tests).

@@ -16,5 +16,6 @@ printed=$(stet run src/main.stet)
 test "$printed" = "core 2 is about to store 1
 recorded 3, replayed 3
 core 3 overwrote core 0's store
-before that, word 0 held 2"
+before that, word 0 held 2
+at the rates [1, 1, 1, 65535], core 0 still goes next"
 stet prove
