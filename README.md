@@ -130,26 +130,30 @@ The first move back runs the whole log once more, and keeps up to 32 checkpoints
 A change of speeds stays at its place in the run (src/speeds.stet). A replay that goes back past it has the earlier speeds, and makes the change again when it gets there, so it takes the same steps. A new change drops any that lay ahead, and the checkpoints too. Those are made again on the way forward, so the times above still hold, but a copy that's changed then has its own. Each change takes 32 bytes, which copies share, and about 0.2 µs whenever it's made or made again.
 
 ## What's proved
-These hold for every program, every setting and any replay speeds. src/proved.stet states the first four, on the package's own calls.
+The proofs have four limits:
+- They're about calls that return. Except for `from_bytes`, they don't show that a call never panics or hangs.
+- They don't cover a closure of your own. `run_until` and `search_back` are proved with one that watches an address, and recording is proved with no watcher. With your closure, those two and `record_watching` are only tested.
+- They compare a replay with its recording, and not with the instruction table above.
+- They rely on the claims of Stet's own libraries.
+
+These hold for every program, every setting and any replay speeds. The first four are in src/proved.stet.
 - **A replay is exact.** A recording's log, saved and read back, is accepted and never diverges. The replay takes each recorded step once and no other, with the same load, store and interrupt, and ends with the recorded machine.
 - **It can stop before any recorded instruction.** Memory then holds the value that the instruction loaded when it was recorded, and the replay still goes on to the recorded end. `run_to` only refuses a point that has passed or isn't in the log, and then changes nothing.
 - **Changing the speeds keeps it exact.** After any mix of moves and changes, a recording's replay accepts another change, its next step is a recorded one with the same load, store and interrupt, and it ends with the recorded machine.
 - **The writer is the recorded one,** whatever moves and changes came before. `writer_for` returns the last step of the recording that stored to the word before that instruction, and refuses one that made no access. No mix of moves makes a recording's replay diverge, or changes its end.
 - **A real conflict is never missed.** If two cores access the same word in a recording, and one of them writes, the log gives the earlier access the lower order. The log also has each core's number of instructions, and says rightly which of them were interrupted (src/recording.stet).
-- **A step reports all that it reads and changes** outside its own core. It would do just the same if every other word and core were different (src/machine.stet).
+- **A step reports all that it reads and changes** outside its own core. It would do just the same if the other cores, and every word that it didn't load, were different (src/machine.stet).
 - **Nothing is lost in packing or saving.** A track gives back the stretches and interrupts that were written, and `from_bytes` undoes `to_bytes` (src/track.stet, src/race_log.stet).
 
 These hold for any log, even a forged one:
-- A replay runs an instruction only if the log has it and no core's next one has a lower order, and interrupts just where the log says. Nothing runs after a fault. It ends without an error only if it has run the whole log and the final hash matches. Once it has diverged, every step fails (src/replay.stet).
-- **Going back is exact.** After any mix of moves and changes of speeds, a replay that hasn't diverged has the machine and the next step of one that only went forward to there, with the changes that still stand (src/proved.stet, src/rewind.stet). `step_back` undoes the last step and returns it, `run_back_to` stops before its point, and `search_back` stops before the latest step that passes its test. They only fail for the reasons above or if the replay has already diverged, and then change nothing (src/rewind.stet).
+- **A replay keeps to its log.** Each step that it returns is in the log, comes after all those of a lower order, and is interrupted just if the log says so. No step follows a fault. The replay ends without an error only if it has run the whole log and the final hash matches. Once it has diverged, every step fails (src/replay.stet).
+- **Going back is exact.** After any mix of moves and changes of speeds, a replay that hasn't diverged has the machine and the next step of one that only went forward to there, with the changes that still stand (src/proved.stet, src/rewind.stet). `step_back` undoes the last step and returns it, `run_back_to` stops before its point, and `search_back` stops before the latest step that passes its test. They fail only if the replay has already diverged, or if the point for `run_back_to` hasn't run or isn't in the log, and then change nothing (src/rewind.stet).
 - **A change of speeds leaves the machine and the past alone.** `set_speeds` runs nothing, and `speeds` then returns what it was given. At every earlier place, the replay still has the machine, the speeds and the next step that it had. It fails only if the replay has diverged, and then changes nothing (src/speeds.stet, src/proved.stet).
-- No bytes can make `from_bytes` panic or hang.
-
-**Where the proofs stop.** Apart from that last one, they're about calls that return, so they don't show that recording or replaying never panics or hangs. They compare a replay with its recording, and not with the instruction table above. They rely on the claims of Stet's own libraries. A closure for `record_watching`, `run_until` or `search_back` is only covered if it's one that this package passes.
+- **No bytes can make `from_bytes` panic or hang** (src/race_log.stet).
 
 These are only tested:
 - That recording, replaying, changing speeds and going back don't panic, and that they end. Random racing programs are also compared with a full trace, step by step, and in the order that `record_watching` reports.
-- Each instruction's effect, the assembler, and that recording follows its settings and replay its speeds.
+- Each instruction's effect, the assembler, that a recording follows its settings and doesn't stop early, and that a replay follows its speeds.
 - That the order after a change depends only on the new speeds and on how far each core has run. It's compared with a plain model that's told nothing else but the log (tests/speeds.tests).
 - That a watchpoint stops at the first match, that a search back only asks about steps that have run, and that `writer_for` fails on any log that diverges.
 - The size of the log, and that a checkpoint doesn't copy the log, the code or all the changes of speeds (test/checkpoints.stet).
@@ -157,4 +161,4 @@ These are only tested:
 - That the checks below notice a change to the log, the code, the starting memory or the final state.
 - That logs saved by earlier releases still replay (tests/saved.tests).
 
-**Checked at run time.** A log is checked by its CRC, and against a hash of its program's code and starting memory. The end of a replay is checked against a hash of every recorded load, the final memory and all of each core's final state, and fails with `Diverged` if they differ. That check only comes at the end, so any move, forward or back, can stop in a run that later diverges. `writer_for` always makes the check before it answers. It only sees an interrupt by its effects. In a log of version 1 it leaves out each core's status and interrupt state. These catch accidents, and not forgery.
+**Checked at run time.** A log is checked by its CRC, and against a hash of its program's code and starting memory. The end of a replay is checked against a hash of every recorded load, the final memory and all of each core's final state, and fails with `Diverged` if they differ. That hash only shows an interrupt by its effects, and in a log of version 1 it leaves out each core's status and interrupt state. It's only checked at the end, so any move, forward or back, can stop in a run that later diverges. `writer_for` always checks it before it answers. These checks catch accidents, and not forgery.
