@@ -56,3 +56,14 @@ test "a line of one character is blank, a comment or a mistake" {
     expect (complaint(line) == "accepted") == (byte.is_space() or line == ";")
   }
 }
+
+test "a comment stops at the end of its line" {
+  ending = each("\r", "\n", "\r\n")
+  expect assemble("move r1, 1 ; one\rmove r2, 2\rhalt\r".replace("\r", ending))
+    == assemble("move r1, 1\nmove r2, 2\nhalt")
+  expect assemble("; title\rmove r1, 1\rhalt\r".replace("\r", ending))
+    == assemble("move r1, 1\nhalt")
+}
+
+expect complaint("move r1, 1\r\nhalt\rbogus\n") == `line 3: "bogus" isn't an opcode`
+expect complaint("halt\n\rbogus") == `line 3: "bogus" isn't an opcode`
