@@ -67,3 +67,28 @@ test "a comment stops at the end of its line" {
 
 expect complaint("move r1, 1\r\nhalt\rbogus\n") == `line 3: "bogus" isn't an opcode`
 expect complaint("halt\n\rbogus") == `line 3: "bogus" isn't an opcode`
+
+table Ending      | text: Str {
+  line_feed       | "\n"
+  carriage_return | "\r"
+  both            | "\r\n"
+}
+
+// The instruction is a halt. A comment may hold anything but a line's ending.
+type DrawnLine { is_instruction: Bool, comment: Text?, ending: Ending }
+
+test "each line counts once, whatever its comment and however it ends" (lines: List<DrawnLine>) {
+  var source = ""
+  for line in lines {
+    var text = if line.is_instruction { "halt" } else { "" }
+    if line.comment is some(comment) { text.add(";{comment.replace("\r", "").replace("\n", "")}") }
+
+    // Without a space, these two endings would be one.
+    if source.ends_with("\r") and text.is_empty() and line.ending is :line_feed { text.add(" ") }
+    source.add(text + line.ending.text)
+  }
+
+  expect instruction.decode_all(assemble(source))
+    == List.filled(lines.count(line => line.is_instruction), Instruction { opcode: :halt })
+  expect complaint(source + "bogus") == "line {lines.size + 1}: \"bogus\" isn't an opcode"
+}
