@@ -13,6 +13,7 @@
 7. Going back gives exactly the machine that this replay had there. No mix of moves changes a step, their order or the end.
 8. The writer that a replay names is the one in the recorded run, whatever its speeds and wherever it stands.
 9. Changing the speeds runs no instruction, and changes nothing in the machine.
+10. A program assembles to the same bytes whichever of the three line endings it uses, and an error's line number counts each ending once.
 
 ## Other rules
 - Cores don't reorder their loads and stores. Each instruction is atomic, and every core sees a store at once.

@@ -104,7 +104,7 @@ Below, `a` and `b` are registers. `x` is a register, a constant or their sum, as
 | 23, 24 | `enable x`, `disable` | Enables interrupts, with the handler at x, or disables them. An interrupt disables them, and saves only the pc. |
 | 25 | `resume` | Returns from the handler, and enables interrupts. |
 
-An instruction is eight bytes: the opcode, a, b, x's register, and x's constant with its lowest byte first. Assembly text also has `labels:`, `names = 8` and `; comments`.
+An instruction is eight bytes: the opcode, a, b, x's register, and x's constant with its lowest byte first. Assembly text also has `labels:`, `names = 8` and `; comments`. A line ends with a line feed, a carriage return, or a carriage return and then a line feed.
 
 ## How it works
 Each core has a Bloom filter of its current stretch's reads, and another of its writes. When another core's access might conflict with them, the stretch is closed, and its length and order are logged in a few bits. On replay, a stretch waits for all those of a lower order, and those of the same order race freely. src/recorder.stet has the details, and src/race_log.stet has the format.

@@ -29,9 +29,12 @@ type Line { number: Int, text: Str }
 type Names = Map<Text, u32>
 
 pub fn assemble(source: Str) -> List<u8> fails BadAssembly {
+  // `lines` doesn't end one at a lone carriage return.
+  with_line_feeds = source.replace("\r\n", "\n").replace("\r", "\n")
+
   // Names are collected first, so that a jump can go forward.
   var names = Names(), lines = List<Line>()
-  for index, text in source.lines() {
+  for index, text in with_line_feeds.lines() {
     var line = Line { number: index + 1, text: text.cut(';').0.trim() }
     if line.text.cut(':') is (label, some(rest)) {
       line.define(edit names, label.trim(), u32(lines.size))
