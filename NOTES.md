@@ -1,7 +1,7 @@
 # Notes
 
 ## Open questions
-- **Should going back undo a change of speeds?** It doesn't. The ticket on speeds never mentions going back, but it ties a change to its "place in the run", and rule 7 says that no mix of moves changes the order. So a change stays at its place until another is made there or earlier, and a replay has to remember each one, in 32 bytes. The alternative is to forget a change on going back past it, but then stepping back and forward again could take other steps.
+None.
 
 ## Rules that must always hold
 1. On replay, every load returns the value that it returned during recording, and the end is the recorded one, whatever the speeds and whenever they're changed.
@@ -18,6 +18,7 @@
 ## Other rules
 - Cores don't reorder their loads and stores. Each instruction is atomic, and every core sees a store at once.
 - Code can't change itself, since it's kept apart from the shared memory.
+- A core may wait for cores that it shares nothing with, since a stretch waits for all those of a lower order.
 - An instruction is named by its core, and by how many that core ran before it. When a replay stops there, that core and whatever the instruction is about to read are as they were when recorded. Other cores may be ahead or behind in work that doesn't conflict with it.
 - Logs are guarded against accidents, and not forgery. If one is changed and its CRC is mended, a replay can stop in a wrong run and only diverge later, or never notice an interrupt that was moved.
 - A `Program` needn't be usable as a `const`, so long as its assembled bytes are.
@@ -30,11 +31,12 @@
 - A search back only asks its test about steps that have run, but maybe more than once and in any order.
 - New speeds apply at once, even if they're the same as before: the rest of the burst is dropped, and the next core is picked afresh. The order that follows depends only on them and on how far each core has run, and a core still waits wherever the log says.
 - Of two changes of speeds with no step between them, the second stands. One at the end is accepted, and nothing more runs.
-- A change of speeds stays at its place in the run. A replay that goes back past it has the earlier speeds, and makes the change again when it gets there. A new change drops any that lay ahead.
+- A change of speeds stays at its place in the run, and going back doesn't undo it. A replay that goes back past it has the earlier speeds, and makes the change again when it gets there. A new change drops any that lay ahead.
 - A copy takes its original's speeds and changes. After that, changing one leaves the other alone.
 - A replay that has diverged fails every later step, change of speeds and move back, whatever point it's given. One that hasn't yet can go back or change its speeds, even if its log diverges further on. No change lets it run on after a fault.
 - An instruction's writer is the last step before it that stored to its word, on any core or in a handler. An atomic instruction is never its own writer.
 - Asking for a writer checks the whole log, so it fails on any log that diverges, even after that instruction. The replay that was asked is left as it was.
-- For 200 million instructions on a million words, the first move back takes at most two replays' time. After it, going back to any instruction takes under a tenth of one, and a thousand steps back under one. A search or a question takes at most three. All this needs under 300 MB more, and a replay that only goes forward pays for none of it. That holds after a change of speeds too, though a changed copy of a replay that has gone back needs that memory again for the part that it goes on to run.
+- For 200 million instructions on a million words, the first move back takes at most two replays' time. After it, going back to any instruction takes under a tenth of one, and a thousand steps back under one. A search or a question takes at most three. That holds after a change of speeds too.
+- All that needs under 300 MB more for each replay, and one that only goes forward pays for none of it. Copies that are made after a replay's first move back share that memory, and each earlier copy needs its own. Changes of speeds are extra: each takes 32 bytes, and a changed copy needs that memory again for the part that it goes on to run. Going back may need more where the memory has more than a million words.
 - A replay whose speeds are never changed is as fast as if they couldn't be, and keeps no list of changes.
 - Logs are saved in version 2 of the format. One of version 1 is still read and replayed, and stays version 1 if it's saved again.

@@ -107,7 +107,7 @@ Below, `a` and `b` are registers. `x` is a register, a constant or their sum, as
 An instruction is eight bytes: the opcode, a, b, x's register, and x's constant with its lowest byte first. Assembly text also has `labels:`, `names = 8` and `; comments`. A line ends with a line feed, a carriage return, or a carriage return and then a line feed.
 
 ## How it works
-Each core has a Bloom filter of its current stretch's reads, and another of its writes. When another core's access might conflict with them, the stretch is closed, and its length and order are logged in a few bits. On replay, a stretch waits for all those of a lower order, and those of the same order race freely. src/recorder.stet has the details, and src/race_log.stet has the format.
+Each core has a Bloom filter of its current stretch's reads, and another of its writes. When another core's access might conflict with them, the stretch is closed, and its length and order are logged in a few bits. On replay, a stretch waits for all those of a lower order, and those of the same order race freely. **So a wait doesn't show a dependence:** a core may wait for cores that it shares nothing with. src/recorder.stet has the details, and src/race_log.stet has the format.
 
 bench/main.stet runs 200 million instructions of each workload below, at about 30 to 130 million a second on the machine that it was written on. The trace has 9 bytes for each memory access.
 
@@ -117,7 +117,7 @@ bench/main.stet runs 200 million instructions of each workload below, at about 3
 | Random words of a large table | 1.1 MB | 514 MB |
 | Nothing but a fight for one lock | 35 MB | 941 MB |
 
-The first move back runs the whole log once more, and keeps up to 32 checkpoints, each with a copy of the memory. Later moves run forward from the nearest one, and `step_back` prepares 1,024 steps at a time (src/rewind.stet). Copies that are made after that share the checkpoints, but an earlier copy makes its own. `writer_for` runs the log up to twice, and keeps nothing. For 200 million instructions on a million words, the checkpoints take 135 MB, and slow/going_back.stet measures these times:
+The first move back runs the whole log once more, and keeps up to 32 checkpoints, each with a copy of the memory. Later moves run forward from the nearest one, and `step_back` prepares 1,024 steps at a time (src/rewind.stet). `writer_for` runs the log up to twice, and keeps nothing. For 200 million instructions on a million words, the checkpoints take 135 MB, and slow/going_back.stet measures these times:
 
 | Call | Time, in replays |
 |-|-:|
@@ -126,6 +126,8 @@ The first move back runs the whole log once more, and keeps up to 32 checkpoints
 | A thousand calls of `step_back` | up to about 0.05 |
 | `search_back` through the whole run | 2 to 2.6, as the first move |
 | `writer_for` | up to 2.6 |
+
+Each replay needs under 300 MB for that, and may need more if its memory has more than a million words. Copies that are made after a replay's first move back share its checkpoints, but an earlier copy makes its own. **To keep many copies cheaply,** call `step` and then `step_back` once before you make them, and don't change their speeds. Each then costs little more than its own memory.
 
 A change of speeds stays at its place in the run (src/speeds.stet). A replay that goes back past it has the earlier speeds, and makes the change again when it gets there, so it takes the same steps. A new change drops any that lay ahead, and the checkpoints too. Those are made again on the way forward, so the times above still hold, but a copy that's changed then has its own. Each change takes 32 bytes, which copies share, and about 0.2 µs whenever it's made or made again.
 

@@ -3,7 +3,8 @@
 
 import racereplay { Point, Program, Replay, Settings, Speeds, assemble, record }
 import ../bench/main as bench { Workload }
-import ./support/memory { peak_bytes, resident, resident_bytes, skip_unmeasured }
+import ./support/checks { check }
+import ./support/memory { peak, resident, resident_bytes, skip_unmeasured }
 
 const word_count = 1 << 20
 const memory_bytes = 4 * word_count
@@ -45,7 +46,23 @@ fn main() -> u8 {
     _ = other.step_back()
   }
 
+  with_copies = peak() - before
+  check(with_copies < 300_000_000, "going back, with its copies, takes {with_copies} bytes")
+
+  // So do copies that are kept on the way forward, wherever each steps back.
+  before_kept = resident()
+  var kept = List.filled_by(5, part => {
+    replay.run_to(Point { core: 1, index: (part + 1) * 8_000_000 })
+    copy replay
+  })
+
+  for edit other in kept { _ = other.step_back() }
+  kept_bytes = (resident() - before_kept) / kept.size
+  check(kept_bytes < memory_bytes * 3, "a copy that steps back by itself takes {kept_bytes} bytes")
+  replay.run_back_to(middle)
+
   // This replaces nearly all of its checkpoints, while the copies keep the old ones.
+  before_change = resident()
   var changed = copy replay
   changed.set_speeds(Speeds { seed: 1, rates: [1, 1, 9, 1] })
   _ = changed.finish()
@@ -54,15 +71,11 @@ fn main() -> u8 {
   _ = replay.finish()
   check(replay.machine == recording.machine, "it goes on to the recorded end")
 
-  more_bytes = (peak_bytes() else panic("it could be read before")) - before
+  // A value is freed after its last use, so the copies have to be used after they're measured.
+  changed_bytes = peak() - before_change
   check(
-    more_bytes < 300_000_000,
-    "going back, with {replays.size} copies, takes {more_bytes} bytes",
+    changed_bytes < 200_000_000,
+    "beside {replays.size + kept.size} others, a changed copy takes {changed_bytes} bytes",
   )
   0
-}
-
-fn check(holds: Bool, what: Str) {
-  Console.print(what)
-  if not holds { panic("that last check failed") }
 }

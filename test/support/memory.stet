@@ -6,7 +6,7 @@ pub fn resident_bytes() -> Int? { status_bytes("VmRSS:") }
 
 pub fn resident() -> Int { resident_bytes() else panic("it could be read before") }
 
-pub fn peak_bytes() -> Int? { status_bytes("VmHWM:") }
+pub fn peak() -> Int { status_bytes("VmHWM:") else panic("it could be read before") }
 
 // Marks the script as skipped, and returns its exit code.
 pub fn skip_unmeasured() -> u8 {
