@@ -5,6 +5,7 @@
 
 import racereplay { Point, Program, RaceLog, Replay, Settings, Speeds, assemble, record }
 import ../bench/main as bench { Workload }
+import ../test/support/timing { report, time }
 
 // Nearly all of this is as quick as a replay gets. Its last few percent are as slow, since almost
 // every instruction is a stretch of its own.
@@ -82,16 +83,4 @@ fn slowest_return(edit replay: Replay, log: RaceLog) -> Duration {
   }
 
   slowest
-}
-
-fn time<E>(work: fn() fails E) -> Duration fails E {
-  start = Clock.monotonic()
-  work()
-  Clock.monotonic() - start
-}
-
-fn report(what: Str, taken: Duration, replay_time: Duration, limit: F64) -> Bool {
-  replays = taken.float_seconds() / replay_time.float_seconds()
-  Console.print("  {what}: {replays.to_fixed(3)}, of {limit} allowed")
-  replays < limit
 }
