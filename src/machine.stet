@@ -183,6 +183,34 @@ internal fn Machine.restore(edit self, backup: Backup) {
   if backup.word is some(word) { @memory[backup.address] = word }
 }
 
+// All that some consecutive steps changed, as it was before them. It only has the words that they
+// stored to, in the order of those stores.
+internal type Patch {
+  internal readonly cores: [Core; core_count],
+  load_hashes: [u64; core_count],
+  words: List<Word> = [],
+}
+
+type Word { address: u32, value: u32 }
+
+internal fn Patch.new(start: Machine) -> Patch {
+  Patch { cores: start.cores, load_hashes: start.load_hashes }
+}
+
+// Adds the next step, given the backup that was made just before it.
+internal inline fn Patch.note(edit self, step: Step, backup: Backup) {
+  if step.access?.stored is not none and backup.word is some(value) {
+    @words.push(Word { address: backup.address, value })
+  }
+}
+
+// Goes back to before a patch's steps, from after any of them.
+internal fn Machine.revert(edit self, patch: Patch) {
+  @cores = patch.cores
+  @load_hashes = patch.load_hashes
+  for word in reverse patch.words { @memory[word.address] = word.value }
+}
+
 // The cores' arithmetic is on 32 bits, and wraps.
 inline fn Core.step(edit self, id: CoreId, code: [Instruction], edit memory: [u32]) -> Access? {
   @executed += 1

@@ -1,11 +1,11 @@
 // Runs a program again from its log. The cores run at new speeds, except that each stretch waits
 // for those with a lower order.
 
-part rewind, speeds, writer, proofs/replay, proofs/rewind, proofs/speeds
+part rewind, speeds, trail, writer, proofs/replay, proofs/rewind, proofs/speeds
 
 import ./machine {
-  Backup, CoreId, Machine, Outcome, Point, Program, Step, backup_covers_step, core_count, per_core,
-  step_changes_what_it_reports,
+  Backup, Core, CoreId, Machine, Outcome, Patch, Point, Program, Step, backup_covers_step,
+  core_count, per_core, step_changes_what_it_reports,
 }
 import ./race_log { RaceLog }
 import ./run {

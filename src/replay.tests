@@ -123,3 +123,25 @@ test "the checkpoints that a change of speeds drops are made again on the way fo
   expect times.size == 32
   for index, time in times { expect (time - 1000 * index).abs() < 400 }
 }
+
+test "a trail that keeps growing drops its oldest legs, and still leads back" {
+  program = Program(assemble("again: fetch_add r1, r1, 0\n jump again"), [1])
+  speeds = Speeds { longest_burst: 1 }
+  log = recording.record(
+    program,
+    recording.Settings { speeds, instruction_limit: 6000 },
+    _ => {},
+  ).0.log
+
+  // Each step back adds a leg of one step.
+  var replay = Replay(program, log), steps = List<Step>()
+  while replay.step() is some(step) {
+    expect replay.step_back() == step and replay.step() == step
+    steps.push(step)
+  }
+
+  trail = replay.history?.trail else panic("it has gone back")
+  expect max_legs / 2 < trail.legs.size <= max_legs
+  for step in reverse steps { expect replay.search_back(_ => true) == step }
+  expect replay.machine == Machine(program)
+}

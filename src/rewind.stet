@@ -6,9 +6,6 @@ part of replay
 // Each checkpoint holds a copy of the memory. With fewer, going back would run further.
 const max_checkpoints = 32
 
-// How many steps back one run from a checkpoint prepares for.
-const undo_count = 1024
-
 pub type BadRewind = not_in_log | not_run_yet
 
 pub BadRewind is Shown {
@@ -26,6 +23,8 @@ type History {
   // since its speeds changed. They're `bare`, and each is shared by itself, so that a copy whose
   // speeds change can keep just the earlier ones.
   checkpoints: Frozen<List<Frozen<Replay>>>,
+
+  trail: Trail,
 
   // These undo consecutive steps, the first of which came after `undos_from` others.
   undos: Frozen<List<Undo>> = Frozen.of([]),
@@ -55,7 +54,7 @@ pub fn Replay.step_back(edit self) -> Step? fails Diverged {
   now = @elapsed()
   if now == 0 { return none }
 
-  var history = @history else @new_history()
+  var history = @history.take() else @new_history()
   if not (0 < now - history.undos_from <= history.undos.size) { history = @with_undos(history) }
   undo = history.undos[now - 1 - history.undos_from]
   prove if before.is_under_way() {
@@ -88,7 +87,8 @@ pub fn Replay.run_back_to(edit self, point: Point) fails BadRewind | Diverged {
   if point.index >= @log.instruction_count(point.core) { fail BadRewind.not_in_log }
   if point.index >= @machine.cores[point.core].executed { fail BadRewind.not_run_yet }
 
-  @return_to(point, @history else @new_history())
+  history = @history.take() else @new_history()
+  @return_to(point, history)
 }
 
 // Stops just before the latest step that has run and passes a test, and returns it. If none does,
@@ -119,8 +119,9 @@ pub fn Replay.search_back(edit self, matches: fn(Step) -> Bool) -> Step? fails D
   now = @elapsed()
   if now == 0 { return none }
 
-  history = @history else @new_history()
-  found = @last_match(history, matches)
+  earlier_history = @history.take() else @new_history()
+  (history, near_match) = @search_trail(earlier_history, matches)
+  found = near_match else @last_match(history, matches)
   if found is some(Match { time, step }) {
     proof if before.is_under_way() { earlier_step_has_run(@course(), time, now) }
     @return_to(step.point, history)
@@ -129,6 +130,7 @@ pub fn Replay.search_back(edit self, matches: fn(Step) -> Bool) -> Step? fails D
       point_has_one_time(@course(), time, @elapsed())
     }
   } else {
+    @skip(now - @elapsed())
     @history = history
   }
 
@@ -137,6 +139,25 @@ pub fn Replay.search_back(edit self, matches: fn(Step) -> Bool) -> Step? fails D
 
 // A step that passed a test, and how many came before it.
 type Match { time: Int, step: Step }
+
+// Searches the latest steps, a leg at a time, and as far as the trail goes. It stops after a match,
+// or else before all the steps that it has searched.
+fn Replay.search_trail(
+  edit self,
+  take history: History,
+  matches: fn(Step) -> Bool,
+) -> (History, Match?) fails Diverged {
+  began_at = @elapsed()
+  while @elapsed() > max(0, min(history.trail.start_time(), began_at - short_move)) {
+    end = @elapsed()
+    history = @retreat(history, :time(end - 1))
+    from = @elapsed()
+    if @run_matching(end, matches) is some(found) { return (history, found) }
+    history = @retreat(history, :time(from))
+  }
+
+  (history, none)
+}
 
 // Searches the steps that have run, from one checkpoint to the next, starting with the latest.
 fn Replay.last_match(self, history: History, matches: fn(Step) -> Bool) -> Match? fails Diverged {
@@ -150,7 +171,7 @@ fn Replay.last_match(self, history: History, matches: fn(Step) -> Bool) -> Match
     invariant if is_ready { @course().has_no_match(end, @elapsed(), matches) }
 
     proof if is_ready { reaches_earlier(@course(), end, @elapsed()) }
-    var scout = @resumed(history.last_where(earlier => earlier.elapsed() < end))
+    var scout = @resumed(history.checkpoint_for(:time(end - 1)).value)
     from = scout.elapsed()
     proof if is_ready { replay_at(@course(), from) }
     prove if is_ready {
@@ -187,26 +208,25 @@ fn Replay.run_matching(edit self, end: Int, matches: fn(Step) -> Bool) -> Match?
   found
 }
 
-fn Replay.return_to(edit self, point: Point, history: History) fails Diverged {
+fn Replay.return_to(edit self, point: Point, take history: History) fails Diverged {
   spec is_ready = (old self).is_under_way()
-    and history.is_of((old self).course())
+    and (old history).is_of((old self).course())
     and has_run(old @machine, point)
-  claim if fails { identical(self, old self) }
   claim if is_ready {
     succeeds and @is_under_way() and @keeps_course(old self) and @next_point() == point
   }
 
-  var scout = @resumed(
-    history.last_where(earlier => earlier.machine.cores[point.core].executed <= point.index)
-  )
-  while scout.next_point() != point {
-    invariant if is_ready { @course().has(scout) and not has_run(scout.machine, point) }
-
-    proof if is_ready { steps_toward(@course(), scout, @elapsed(), point) }
-    if scout.step() is none { panic("this step has been run before") }
+  if @machine.cores[point.core].executed - point.index <= short_move {
+    history = @retreat(history, :point(point))
+  } else {
+    self = @resumed(history.checkpoint_for(:point(point)).value)
   }
 
-  self = Replay { ..scout, history }
+  while @next_point() != point {
+    if @step() is none { panic("this step has been run before") }
+  }
+
+  @history = history
 }
 
 // Covers the whole run and not just the part so far, since a replay only makes checkpoints as it
@@ -231,7 +251,8 @@ fn Replay.new_history(self) -> History fails Diverged {
     scout.skip(spacing / 100 + 1) catch Diverged(_) { break }
   }
 
-  History { checkpoints: Frozen.of(checkpoints) }
+  trail = Trail { end: checkpoints[0] }
+  History { checkpoints: Frozen.of(checkpoints), trail }
 }
 
 // A change of speeds drops the later checkpoints. Each is made again as the replay passes its
@@ -255,10 +276,13 @@ fn Replay.checkpoint_spacing(self) -> Int {
   max(total / max_checkpoints + 1, @machine.memory.size)
 }
 
-// A copy of the latest checkpoint that's early enough.
-fn History.last_where(self, is_early_enough: fn(Replay) -> Bool) -> Replay {
-  found = @checkpoints.last_where(checkpoint => is_early_enough(checkpoint.value))
-  (found else panic("the first checkpoint is the start")).value
+// The latest checkpoint that hasn't passed a goal, counting the one at the end of the trail.
+fn History.checkpoint_for(self, goal: Goal) -> Frozen<Replay> {
+  found = @checkpoints.last_where(checkpoint => not goal.is_passed_by(checkpoint.machine.cores))
+  latest = found else panic("the first checkpoint is the start")
+  end = @trail.end
+  if end.elapsed() > latest.elapsed() and not goal.is_passed_by(end.machine.cores) { return end }
+  latest
 }
 
 // Drops what a change of speeds at this time makes untrue. A checkpoint at just that time can stay,
@@ -271,37 +295,31 @@ fn History.forget_after(edit self, time: Int) {
   claim @ends_by(time)
 
   @checkpoints.edit_value(checkpoints => checkpoints.retain(kept => kept.elapsed() <= time))
+  if time < @trail.start_time() {
+    @trail = Trail { end: @checkpoints[0] }
+  } else {
+    @trail.cut(time)
+  }
+
   earlier_count = max(0, time - @undos_from)
   @undos.edit_value(undos => undos.truncate(earlier_count))
 }
 
 // A copy that knows nothing of other places in the run.
-fn Replay.bare(self) -> Replay {
+fn Replay.bare(take self) -> Replay {
   Replay { ..self, changes: none, next_look: 0, pause_at: 0, history: none }
 }
 
-// Replaces a history's undos by those for the latest steps.
-fn Replay.with_undos(self, history: History) -> History fails Diverged {
-  spec is_ready = @is_under_way() and history.is_of(@course())
-  claim if is_ready { succeeds and result.is_of(@course()) }
-
+// Replaces a history's undos by those for the latest steps, which it runs again.
+fn Replay.with_undos(edit self, take history: History) -> History fails Diverged {
   end = @elapsed()
-  from = max(0, end - undo_count)
-  var scout = @resumed(history.last_where(earlier => earlier.elapsed() <= from))
-  var undos = List<Undo>()
-  proof if is_ready { reaches_earlier(@course(), from, end) }
-  scout.skip(from - scout.elapsed())
-  for time in from..end {
-    invariant undos.size == time - from
-    invariant if is_ready {
-      @course().has(scout)
-        and scout.elapsed() == time
-        and every index, undo in undos { @course().has_undo(from + index, undo) }
-    }
 
-    proof if is_ready { reaches_earlier(@course(), time + 1, end) }
-    undos.push(scout.step_with_undo())
-  }
+  // One step back is often all that's wanted. A long trail is for those that have used one up.
+  earliest = if end == history.trail.start_time() { 0 } else { end - leg_length }
+  history = @retreat(history, :time(end - 1), earliest)
+  from = @elapsed()
+  var undos = List<Undo>()
+  for _ in from..end { undos.push(@step_with_undo()) }
 
   History { ..history, undos: Frozen.of(undos), undos_from: from }
 }
@@ -346,7 +364,9 @@ fn Replay.undo(edit self, undo: Undo) {
 }
 
 // How many steps have run.
-internal fn Replay.elapsed(self) -> Int { @machine.cores.sum(core => core.executed) }
+internal fn Replay.elapsed(self) -> Int { step_count(@machine.cores) }
+
+fn step_count(cores: [Core; core_count]) -> Int { cores.sum(core => core.executed) }
 
 // Roughly how long those steps took. Where cores contend, following the log takes several times as
 // long as running the instructions, and each of its bits costs about as much as one of them.

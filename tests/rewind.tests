@@ -3,6 +3,7 @@ import racereplay {
   Step, record,
 }
 import random
+import ../bench/main as bench { Workload }
 import ./programs {
   MildSpeeds, bank, failing_bank_run, handover, handover_log, program, racy_counter, random_program,
 }
@@ -322,6 +323,69 @@ test "a long run steps back through every machine that it had" {
   settings = Settings { interrupt_period: 10, instruction_limit: 2500 }
   moves = [:finish] + List.filled(2501, Move.step_back)
   expect_same_run(each(bank(), random_program(4)), settings, Speeds { seed: 5 }, moves)
+}
+
+// The plain way to check a move in a run that's too long to film, which is to go forward from the
+// start. It returns the replay, and the last of its steps that was wanted.
+fn forward_to(
+  start: Replay,
+  changes: Map<Int, Speeds>,
+  end: Int,
+  wanted: Point,
+) -> (Replay, Step?) {
+  var replay = copy start, found: Step? = none
+  for time in 0..=end {
+    if changes.get(time) is some(speeds) { replay.set_speeds(speeds) }
+    if time < end and replay.step() is some(step) and is_like(step, wanted) { found = step }
+  }
+
+  (replay, found)
+}
+
+// Whether a step is on a point's core, and its index is a multiple of the point's.
+fn is_like(step: Step, wanted: Point) -> Bool {
+  step.point.core == wanted.core and step.point.index % wanted.index == 0
+}
+
+fn steps_run(replay: Replay) -> Int { replay.machine.cores.sum(core => core.executed) }
+
+test "moves of every length are exact, along the trail, off either end of it and far away" {
+  set_time_limit(120s)
+  var rng = random.new(each(0..3)), changes = Map<Int, Speeds>()
+  code = program(Workload.mostly_private.source, 160)
+  start = Replay(code, record(code, Settings { instruction_limit: 1_200_000 }).log)
+  var replay = copy start
+  replay.run_to(Point { core: 0, index: 280_000 })
+  for seed in 0..40 {
+    (core, length, before) = (rng.below(4), 1 + rng.below(1 << rng.below(20)), steps_run(replay))
+    wanted = Point { core, index: length }
+    match rng.below(6) {
+      0 | 1 => for _ in 0..2 * length { _ = replay.step() }
+      2 => for _ in 0..min(length, 3000) { _ = replay.step_back() }
+      3 => if Size.of(replay.machine.cores[core].executed - length) is some(index) {
+        replay.run_back_to(Point { core, index })
+        expect replay.next_point() == Point { core, index }
+      }
+      4 => {
+        found = forward_to(start, changes, before, wanted).1
+        expect replay.search_back(step => is_like(step, wanted)) == found
+        expect found is none or replay.next_point() == found?.point
+      }
+      else => {
+        replay.set_speeds(Speeds { seed })
+        changes.retain((at, _) => at < before)
+        changes[before] = Speeds { seed }
+      }
+    }
+
+    expected = forward_to(start, changes, steps_run(replay), wanted).0
+    expect replay.machine == expected.machine and replay.next_point() == expected.next_point()
+  }
+
+  // This searches past the trail, and has to come back.
+  stopped = copy replay
+  expect replay.search_back(_ => false) is none
+  expect replay.machine == stopped.machine and replay.next_point() == stopped.next_point()
 }
 
 expect "{BadRewind.not_in_log}" == "the recorded run has no such instruction"
