@@ -36,7 +36,8 @@ None.
 - A replay that has diverged fails every later step, change of speeds and move back, whatever point it's given. One that hasn't yet can go back or change its speeds, even if its log diverges further on. No change lets it run on after a fault.
 - An instruction's writer is the last step before it that stored to its word, on any core or in a handler. An atomic instruction is never its own writer.
 - Asking for a writer checks the whole log, so it fails on any log that diverges, even after that instruction. The replay that was asked is left as it was.
-- For 200 million instructions on a million words, the first move back takes at most two replays' time. After it, going back to any instruction takes under a tenth of one, and a thousand steps back in a row under one. A search or a question takes at most three. So does a series of a thousand short moves, anywhere in the run and whatever word is watched: stopping just before each hit of a watchpoint, or searching back again and again. A move is short if it covers up to about 100,000 steps. That holds after a change of speeds too.
-- All that needs under 300 MB more for each replay, and one that only goes forward pays for none of it. Copies that are made after a replay's first move back share that memory, and each earlier copy needs its own. Changes of speeds are extra: each takes 32 bytes, and a changed copy needs that memory again for the part that it goes on to run. Going back may need more where the memory has more than a million words.
+- For 200 million instructions on a million words, the first move back takes at most two replays' time. After it, going back to any instruction takes under a tenth of one, and a thousand steps back in a row under one. A search or a question takes at most three. So does a series of a thousand short moves, anywhere in the run and whatever word is watched: stopping just before each hit of a watchpoint, or searching back again and again. A move is short if it covers up to about 100,000 steps. That holds whatever speeds were given and however often, where a replay's time means this replay's, with its changes.
+- Those limits take every instruction to cost the same. Where the instructions themselves cost more in one part of a run, going back there takes longer, and can take over a tenth of a replay.
+- All that needs under 300 MB more for each replay, and one that only goes forward pays for none of it. Copies that are made after a replay's first move back share that memory, and each earlier copy needs its own. Changes of speeds are extra: each takes 32 bytes, millions of them call for a few more checkpoints, and a changed copy needs that memory again for the part that it goes on to run. Going back may need more where the memory has more than a million words.
 - A replay whose speeds are never changed is as fast as if they couldn't be, and keeps no list of changes.
 - Logs are saved in version 2 of the format. One of version 1 is still read and replayed, and stays version 1 if it's saved again.

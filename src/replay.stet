@@ -67,6 +67,9 @@ pub type Replay {
   // What's left of the current turn, which never runs past the end of a stretch.
   turn: Turn = Turn { core: 0, length: 0 },
 
+  // How many turns have begun, apart from those that a change of speeds began.
+  turn_count: Int = 0,
+
   // This is none until the speeds are first changed.
   changes: SpeedChanges? = none,
 
@@ -322,6 +325,7 @@ fn Replay.start_turn(edit self) {
     // A fault ends a run, so no recording's log has anything after one.
     if @machine.cores[@turn.core].status is :faulted(_) { fail @diverge() }
     @take_turn(turn)
+    @turn_count += 1
   } else if @log.ends_with(@machine) {
     @state = :ended
   } else {

@@ -103,25 +103,50 @@ test "a change of speeds doesn't let another core run after a fault" {
   expect replay.machine == faulted
 }
 
-test "the checkpoints that a change of speeds drops are made again on the way forward" {
+// A replay that has gone back to its start.
+fn counting_replay(instruction_limit: Size, speeds: Speeds) -> Replay {
   program = Program(assemble("again: add r1, r1, 1\n jump again"), [])
-  log = recording.record(program, recording.Settings { instruction_limit: 32_000 }, _ => {}).0.log
-  var replay = Replay(program, log)
+  log = recording.record(program, recording.Settings { instruction_limit }, _ => {}).0.log
+  var replay = Replay(program, log, speeds)
   expect replay.step() is not none and replay.step_back() is not none
+  replay
+}
+
+// The times of its checkpoints, and then of where it stands.
+fn Replay.checkpoint_times(self) -> List<Int> {
+  history = @history else panic("it has gone back")
+  history.checkpoints.map(checkpoint => checkpoint.elapsed()) + [@elapsed()]
+}
+
+test "the checkpoints that a change of speeds drops are made again on the way forward" {
+  var replay = counting_replay(32_000, Speeds { longest_burst: 65535 })
   expect replay.history?.checkpoints.size == 32
   replay.set_speeds(Speeds { longest_burst: 65535 })
   expect replay.history?.checkpoints.size == 1
 
   // More changes, however close together, mustn't put them off.
-  gap = each(1, 100, 32_000)
+  (gap, count) = each((1, 51), (100, 34), (32_000, 32))
   while replay.step() is not none {
     if replay.elapsed() % gap == 0 { replay.set_speeds(Speeds { seed: replay.elapsed() }) }
   }
 
-  history = replay.history else panic("it has gone back")
-  times = history.checkpoints.map(checkpoint => checkpoint.elapsed())
-  expect times.size == 32
-  for index, time in times { expect (time - 1000 * index).abs() < 400 }
+  times = replay.checkpoint_times()
+  expect replay.history?.checkpoints.size == count
+  for index in 1..times.size { expect times[index] - times[index - 1] <= 1024 }
+}
+
+test "checkpoints are closer where the speeds are slow, but few enough to fit in memory" {
+  var replay = counting_replay(1_000_000, Speeds { longest_burst: 65535 })
+  (slow_from, longest_gap) = each((0, 31_500), (970_000, 8_500))
+  for _ in 0..slow_from { _ = replay.step() }
+  replay.set_speeds(Speeds { longest_burst: 1 })
+  _ = replay.finish()
+
+  times = replay.checkpoint_times()
+  expect times.size <= 51
+  for index in 1..times.size {
+    expect times[index] - max(times[index - 1], slow_from) <= longest_gap
+  }
 }
 
 test "a trail that keeps growing drops its oldest legs, and still leads back" {

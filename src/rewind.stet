@@ -3,8 +3,14 @@
 
 part of replay
 
+// How many parts a run is cut into: by what its log costs, and by that with what its speeds cost.
 // Each checkpoint holds a copy of the memory. With fewer, going back would run further.
-const max_checkpoints = 32
+const log_parts = 32
+const speed_parts = 20
+
+// It takes about as long as this many steps to pick a core, and to change the speeds.
+const turn_effort = 6
+const change_effort = 50
 
 pub type BadRewind = not_in_log | not_run_yet
 
@@ -32,7 +38,14 @@ type History {
 }
 
 // A step, and the parts of a replay that it changed, as they were before it.
-type Undo { step: Step, backup: Backup, scheduler: Scheduler, lane: Lane, turn: Turn }
+type Undo {
+  step: Step,
+  backup: Backup,
+  scheduler: Scheduler,
+  lane: Lane,
+  turn: Turn,
+  turn_count: Int,
+}
 
 // Undoes the last step and returns it, or returns none at the start.
 pub fn Replay.step_back(edit self) -> Step? fails Diverged {
@@ -235,7 +248,7 @@ fn Replay.new_history(self) -> History fails Diverged {
   claim if @is_under_way() { succeeds and result.is_of(@course()) }
 
   proof if @is_under_way() { reaches_earlier(@course(), 0, @elapsed()) }
-  spacing = @checkpoint_spacing()
+  period = @whole_log_effort() / 10_000 + 1
   var scout = @restarted(), checkpoints: List<Frozen<Replay>> = [Frozen.of(scout.bare())]
   proof makes_checkpoint(@course(), scout)
   while scout.state is :running {
@@ -245,10 +258,10 @@ fn Replay.new_history(self) -> History fails Diverged {
     }
 
     proof makes_checkpoint(@course(), scout)
-    if scout.effort() >= checkpoints.size * spacing { checkpoints.push(Frozen.of(scout.bare())) }
+    if scout.needs_checkpoint(checkpoints) { checkpoints.push(Frozen.of(scout.bare())) }
 
     // If the log diverges further on, the replay will fail when it gets there itself.
-    scout.skip(spacing / 100 + 1) catch Diverged(_) { break }
+    scout.skip(period) catch Diverged(_) { break }
   }
 
   trail = Trail { end: checkpoints[0] }
@@ -260,20 +273,28 @@ fn Replay.new_history(self) -> History fails Diverged {
 fn Replay.replace_checkpoint(edit self) {
   claim identical(self, Replay { ..old self, history: @history }) and @has_history_of(old self)
 
-  count = @history?.checkpoints.size else return
-  if @effort() < count * @checkpoint_spacing() { return }
+  if @history is not some(kept) or not @needs_checkpoint(kept.checkpoints) { return }
   checkpoint = Frozen.of(@bare())
   if edit @history is some(history) {
     history.checkpoints.edit_value(checkpoints => checkpoints.push(checkpoint))
   }
 }
 
-// The effort between one checkpoint and the next.
-fn Replay.checkpoint_spacing(self) -> Int {
-  total = @log.tracks.sum(logged => logged.instruction_count + logged.bit_count())
+// Whether it would take too long to get here from the last of some checkpoints.
+fn Replay.needs_checkpoint(self, checkpoints: [Frozen<Replay>]) -> Bool {
+  last = checkpoints.last() else panic("the first checkpoint is the start")
+  if @elapsed() <= last.elapsed() { return false }
 
   // A short run on a large memory is quicker to repeat than to copy many times.
-  max(total / max_checkpoints + 1, @machine.memory.size)
+  words = @machine.memory.size
+  for_log = @log_effort() - last.log_effort()
+  if for_log >= max(@whole_log_effort() / log_parts, words) { return true }
+
+  // The speeds may yet be changed, so the rest of the run is taken to be as quick as it could be.
+  // Speeds that are never changed can't make a step cost 8, so those add no copies to a short run.
+  so_far = @speeds_effort(self)
+  for_speeds = so_far - @speeds_effort(last.value)
+  for_log + for_speeds >= max((@whole_log_effort() + so_far) / speed_parts, 8 * words)
 }
 
 // The latest checkpoint that hasn't passed a goal, counting the one at the end of the trail.
@@ -337,9 +358,9 @@ fn Replay.step_with_undo(edit self) -> Undo fails Diverged {
   }
 
   backup = @machine.back_up(@turn.core)
-  (scheduler, lane, turn) = (@scheduler, @lanes[@turn.core], @turn)
+  (scheduler, lane, turn, turn_count) = (@scheduler, @lanes[@turn.core], @turn, @turn_count)
   step = @step() else panic("this step has been run before")
-  Undo { step, backup, scheduler, lane, turn }
+  Undo { step, backup, scheduler, lane, turn, turn_count }
 }
 
 fn Replay.undo(edit self, undo: Undo) {
@@ -359,6 +380,7 @@ fn Replay.undo(edit self, undo: Undo) {
   @scheduler = undo.scheduler
   @lanes[undo.turn.core] = undo.lane
   @turn = undo.turn
+  @turn_count = undo.turn_count
   @state = :running
   @follow_changes()
 }
@@ -368,9 +390,20 @@ internal fn Replay.elapsed(self) -> Int { step_count(@machine.cores) }
 
 fn step_count(cores: [Core; core_count]) -> Int { cores.sum(core => core.executed) }
 
-// Roughly how long those steps took. Where cores contend, following the log takes several times as
-// long as running the instructions, and each of its bits costs about as much as one of them.
-fn Replay.effort(self) -> Int { @elapsed() + @lanes.sum(lane => lane.reader.bits_read()) }
+// Roughly how long those steps would take at the quickest speeds. Where cores contend, following
+// the log takes several times as long as running the instructions, and each of its bits costs about
+// as much as one of them.
+fn Replay.log_effort(self) -> Int { @elapsed() + @lanes.sum(lane => lane.reader.bits_read()) }
+
+fn Replay.whole_log_effort(self) -> Int {
+  @log.tracks.sum(logged => logged.instruction_count + logged.bit_count())
+}
+
+// What this replay's speeds had added to that, by a place in its run.
+fn Replay.speeds_effort(self, place: Replay) -> Int {
+  change_count = @changes?.count_before(place.elapsed()) else 0
+  turn_effort * place.turn_count + change_effort * change_count
+}
 
 fn Replay.skip(edit self, count: Size) fails Diverged {
   spec end = (old self).elapsed() + count
@@ -534,4 +567,5 @@ spec fn Undo.is_from(self, before: Replay) -> Bool {
     and identical(@scheduler, before.scheduler)
     and identical(@lane, before.lanes[before.turn.core])
     and @turn == before.turn
+    and @turn_count == before.turn_count
 }

@@ -56,7 +56,7 @@ pub fn SpeedChanges.time_after(self, time: Size) -> Size? {
   @changes.get(@count_before(time + 1))?.time
 }
 
-fn SpeedChanges.count_before(self, time: Int) -> Size {
+pub fn SpeedChanges.count_before(self, time: Int) -> Size {
   claim result <= @changes.size()
   claim every index: Size {
     if @changes.get(index) is some(change) { (change.time < time) == (index < result) }

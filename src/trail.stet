@@ -23,6 +23,7 @@ type Leg {
   scheduler: Scheduler,
   lanes: [Lane; core_count],
   turn: Turn,
+  turn_count: Int,
 }
 
 // Where a move back is going: to when this many steps had run, or to just before an instruction.
@@ -70,7 +71,7 @@ fn Replay.extended(self, take trail: Trail, goal: Goal) -> Trail fails Diverged 
 }
 
 fn Replay.run_leg(edit self, end_time: Int) -> Leg fails Diverged {
-  (scheduler, lanes, turn) = (@scheduler, @lanes, @turn)
+  (scheduler, lanes, turn, turn_count) = (@scheduler, @lanes, @turn, @turn_count)
   var patch = Patch(@machine)
   for _ in @elapsed()..end_time {
     backup = @machine.back_up(@turn.core)
@@ -78,7 +79,7 @@ fn Replay.run_leg(edit self, end_time: Int) -> Leg fails Diverged {
     patch.note(step, backup)
   }
 
-  Leg { end_time, patch, scheduler, lanes, turn }
+  Leg { end_time, patch, scheduler, lanes, turn, turn_count }
 }
 
 // Undoes legs until it's no longer past a goal.
@@ -91,6 +92,7 @@ fn Replay.unwind(edit self, legs: [Frozen<Leg>], goal: Goal) {
     @scheduler = leg.scheduler
     @lanes = leg.lanes
     @turn = leg.turn
+    @turn_count = leg.turn_count
     @state = :running
   }
 }
