@@ -133,8 +133,7 @@ pub fn Replay.search_back(edit self, matches: fn(Step) -> Bool) -> Step? fails D
   if now == 0 { return none }
 
   earlier_history = @history.take() else @new_history()
-  (history, near_match) = @search_trail(earlier_history, matches)
-  found = near_match else @last_match(history, matches)
+  (history, found) = @last_match(earlier_history, matches)
   if found is some(Match { time, step }) {
     proof if before.is_under_way() { earlier_step_has_run(@course(), time, now) }
     @return_to(step.point, history)
@@ -143,6 +142,7 @@ pub fn Replay.search_back(edit self, matches: fn(Step) -> Bool) -> Step? fails D
       point_has_one_time(@course(), time, @elapsed())
     }
   } else {
+    @jump(history, :time(now))
     @skip(now - @elapsed())
     @history = history
   }
@@ -153,49 +153,46 @@ pub fn Replay.search_back(edit self, matches: fn(Step) -> Bool) -> Step? fails D
 // A step that passed a test, and how many came before it.
 type Match { time: Int, step: Step }
 
-// Searches the latest steps, a leg at a time, and as far as the trail goes. It stops after a match,
-// or else before all the steps that it has searched.
-fn Replay.search_trail(
+// Searches the steps that have run, starting with the latest. It goes a leg at a time while it's
+// near or on the trail, and then a checkpoint at a time. If it finds a step, it stops after that.
+fn Replay.last_match(
   edit self,
   take history: History,
   matches: fn(Step) -> Bool,
 ) -> (History, Match?) fails Diverged {
-  began_at = @elapsed()
-  while @elapsed() > max(0, min(history.trail.start_time(), began_at - short_move)) {
-    end = @elapsed()
-    history = @retreat(history, :time(end - 1))
-    from = @elapsed()
-    if @run_matching(end, matches) is some(found) { return (history, found) }
-    history = @retreat(history, :time(from))
+  spec course = (old self).course()
+  spec last = (old self).elapsed()
+  spec is_ready = course.has(old self) and (old history).is_of(course)
+  claim if is_ready {
+    succeeds
+      and course.has(self)
+      and result.0.is_of(course)
+      and course.has_match(result.1, 0, min(last, @elapsed()))
   }
 
-  (history, none)
-}
+  claim if is_ready and succeeds { course.is_last_match(result.1, 0, last, matches) }
 
-// Searches the steps that have run, from one checkpoint to the next, starting with the latest.
-fn Replay.last_match(self, history: History, matches: fn(Step) -> Bool) -> Match? fails Diverged {
-  spec is_ready = @is_under_way() and history.is_of(@course())
-  claim if is_ready { succeeds and @course().has_match(result, 0, @elapsed()) }
-  claim if is_ready and succeeds { @course().is_last_match(result, 0, @elapsed(), matches) }
-
-  var end = @elapsed()
+  now = @elapsed()
+  var end = now
   while end > 0 {
-    invariant 0 <= end <= @elapsed()
-    invariant if is_ready { @course().has_no_match(end, @elapsed(), matches) }
-
-    proof if is_ready { reaches_earlier(@course(), end, @elapsed()) }
-    var scout = @resumed(history.checkpoint_for(:time(end - 1)).value)
-    from = scout.elapsed()
-    proof if is_ready { replay_at(@course(), from) }
-    prove if is_ready {
-      identical(scout.course(), @course()) and scout.course().has(scout)
+    invariant 0 <= end <= now
+    invariant if is_ready {
+      course.has(self) and history.is_of(course) and course.has_no_match(end, now, matches)
     }
 
-    if scout.run_matching(end, matches) is some(found) { return found }
+    proof if is_ready { reaches_earlier(course, end, now) }
+    if end > min(now - short_move, history.trail.start_time()) {
+      history = @retreat(history, :time(end - 1))
+    } else {
+      @jump(history, :time(end - 1))
+    }
+
+    from = @elapsed()
+    if @run_matching(end, matches) is some(found) { return (history, found) }
     end = from
   }
 
-  none
+  (history, none)
 }
 
 // Runs until `end` steps have run, and returns the last of the new ones that passes a test.
@@ -232,7 +229,7 @@ fn Replay.return_to(edit self, point: Point, take history: History) fails Diverg
   if @machine.cores[point.core].executed - point.index <= short_move {
     history = @retreat(history, :point(point))
   } else {
-    self = @resumed(history.checkpoint_for(:point(point)).value)
+    @jump(history, :point(point))
   }
 
   while @next_point() != point {
@@ -240,6 +237,11 @@ fn Replay.return_to(edit self, point: Point, take history: History) fails Diverg
   }
 
   @history = history
+}
+
+// Goes to the latest checkpoint that hasn't passed a goal.
+fn Replay.jump(edit self, history: History, goal: Goal) {
+  self = @resumed(history.checkpoint_for(goal).value)
 }
 
 // Covers the whole run and not just the part so far, since a replay only makes checkpoints as it
@@ -345,7 +347,7 @@ fn Replay.with_undos(edit self, take history: History) -> History fails Diverged
   History { ..history, undos: Frozen.of(undos), undos_from: from }
 }
 
-fn Replay.step_with_undo(edit self) -> Undo fails Diverged {
+inline fn Replay.step_with_undo(edit self) -> Undo fails Diverged {
   spec time = (old self).elapsed()
   claim every course: Course {
     if course.has(old self) and course.reaches(time + 1) {

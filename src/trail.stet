@@ -74,9 +74,8 @@ fn Replay.run_leg(edit self, end_time: Int) -> Leg fails Diverged {
   (scheduler, lanes, turn, turn_count) = (@scheduler, @lanes, @turn, @turn_count)
   var patch = Patch(@machine)
   for _ in @elapsed()..end_time {
-    backup = @machine.back_up(@turn.core)
-    step = @step() else panic("this step has been run before")
-    patch.note(step, backup)
+    undo = @step_with_undo()
+    patch.note(undo.step, undo.backup)
   }
 
   Leg { end_time, patch, scheduler, lanes, turn, turn_count }
