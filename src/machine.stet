@@ -194,11 +194,22 @@ internal type Patch {
 type Word { address: u32, value: u32 }
 
 internal fn Patch.new(start: Machine) -> Patch {
+  claim result.cores == start.cores and result.leads_back(start, start)
+
   Patch { cores: start.cores, load_hashes: start.load_hashes }
 }
 
 // Adds the next step, given the backup that was made just before it.
 internal inline fn Patch.note(edit self, step: Step, backup: Backup) {
+  claim @cores == old @cores
+  claim every start: Machine, before: Machine, after: Machine {
+    if (old self).leads_back(before, start) and after.is_one_step_from(before, step, backup) {
+      @leads_back(after, start) and every earlier: Machine {
+        if (old self).leads_back(earlier, start) { @leads_back(earlier, start) }
+      }
+    }
+  }
+
   if step.access?.stored is not none and backup.word is some(value) {
     @words.push(Word { address: backup.address, value })
   }
@@ -206,9 +217,20 @@ internal inline fn Patch.note(edit self, step: Step, backup: Backup) {
 
 // Goes back to before a patch's steps, from after any of them.
 internal fn Machine.revert(edit self, patch: Patch) {
+  claim every start: Machine {
+    if patch.leads_back(old self, start) { self == start }
+  }
+
   @cores = patch.cores
   @load_hashes = patch.load_hashes
-  for word in reverse patch.words { @memory[word.address] = word.value }
+  for at, word in reverse patch.words {
+    invariant @memory.size == old @memory.size
+    invariant every address, value in old @memory {
+      @memory[address] == (first_value(patch.words[at..], address) else value)
+    }
+
+    @memory[word.address] = word.value
+  }
 }
 
 // The cores' arithmetic is on 32 bits, and wraps.
@@ -383,6 +405,33 @@ internal spec fn Machine.differs_within(self, before: Machine, backup: Backup) -
     and every address, word in before.memory {
       address == backup.address or @memory[address] == word
     }
+}
+
+internal spec fn Machine.is_one_step_from(
+  self,
+  before: Machine,
+  step: Step,
+  backup: Backup,
+) -> Bool {
+  opaque
+
+  @differs_by(before, step) and @differs_within(before, backup)
+}
+
+// Whether a patch of `start` has all that's different in another machine.
+internal spec fn Patch.leads_back(self, machine: Machine, start: Machine) -> Bool {
+  opaque
+
+  @cores == start.cores
+    and @load_hashes == start.load_hashes
+    and machine.has_same_program(start)
+    and every address, value in start.memory {
+      (first_value(@words, address) else machine.memory[address]) == value
+    }
+}
+
+spec fn first_value(words: [Word], address: Int) -> u32? {
+  words.first_where(word => word.address == address)?.value
 }
 
 internal proof fn backup_covers_step(machine: Machine, step: Step) {

@@ -94,7 +94,7 @@ pub fn Replay.run_back_to(edit self, point: Point) fails BadRewind | Diverged {
       }
   }
 
-  claim if fails { identical(self, before) }
+  claim if fails and before.is_on_course() { identical(self, before) }
 
   if @state is :diverged { fail Diverged {} }
   if point.index >= @log.instruction_count(point.core) { fail BadRewind.not_in_log }
@@ -135,7 +135,11 @@ pub fn Replay.search_back(edit self, matches: fn(Step) -> Bool) -> Step? fails D
   earlier_history = @history.take() else @new_history()
   (history, found) = @last_match(earlier_history, matches)
   if found is some(Match { time, step }) {
-    proof if before.is_under_way() { earlier_step_has_run(@course(), time, now) }
+    proof if before.is_under_way() {
+      earlier_step_has_run(@course(), time, now)
+      earlier_step_has_run(@course(), time, @elapsed())
+    }
+
     @return_to(step.point, history)
     proof if before.is_under_way() {
       if @course().at(time) is some(there) { step_counts(there) }
@@ -144,6 +148,7 @@ pub fn Replay.search_back(edit self, matches: fn(Step) -> Bool) -> Step? fails D
   } else {
     @jump(history, :time(now))
     @skip(now - @elapsed())
+    proof if before.is_under_way() { replay_at(@course(), now) }
     @history = history
   }
 
@@ -201,6 +206,7 @@ fn Replay.run_matching(edit self, end: Int, matches: fn(Step) -> Bool) -> Match?
   spec from = (old self).elapsed()
   spec is_ready = course.has(old self) and course.reaches(end)
   claim if is_ready { succeeds and course.has_match(result, from, end) }
+  claim if is_ready { course.has(self) and @elapsed() == max(from, end) }
   claim if is_ready and succeeds { course.is_last_match(result, from, end, matches) }
 
   var found: Match? = none
@@ -219,11 +225,11 @@ fn Replay.run_matching(edit self, end: Int, matches: fn(Step) -> Bool) -> Match?
 }
 
 fn Replay.return_to(edit self, point: Point, take history: History) fails Diverged {
-  spec is_ready = (old self).is_under_way()
-    and (old history).is_of((old self).course())
-    and has_run(old @machine, point)
+  spec course = (old self).course()
+  spec is_ready =
+    course.has(old self) and (old history).is_of(course) and has_run(old @machine, point)
   claim if is_ready {
-    succeeds and @is_under_way() and @keeps_course(old self) and @next_point() == point
+    succeeds and @is_under_way() and identical(@course(), course) and @next_point() == point
   }
 
   if @machine.cores[point.core].executed - point.index <= short_move {
@@ -233,14 +239,22 @@ fn Replay.return_to(edit self, point: Point, take history: History) fails Diverg
   }
 
   while @next_point() != point {
+    invariant if is_ready { course.has(self) and not has_run(@machine, point) }
+
+    proof if is_ready { steps_toward(course, self, (old self).elapsed(), point) }
     if @step() is none { panic("this step has been run before") }
   }
 
+  proof if is_ready { replay_at(course, @elapsed()) }
   @history = history
 }
 
 // Goes to the latest checkpoint that hasn't passed a goal.
 fn Replay.jump(edit self, history: History, goal: Goal) {
+  spec course = (old self).course()
+  claim not goal.is_passed_by(@machine.cores)
+  claim if history.is_of(course) { course.has(self) }
+
   self = @resumed(history.checkpoint_for(goal).value)
 }
 
@@ -312,7 +326,7 @@ fn History.checkpoint_for(self, goal: Goal) -> Frozen<Replay> {
 // since resuming it makes the change.
 fn History.forget_after(edit self, time: Int) {
   claim every course: Course {
-    if (old self).is_of(course) { @is_of(course) }
+    if course.has_its_start() and (old self).is_of(course) { @is_of(course) }
   }
 
   claim @ends_by(time)
@@ -335,6 +349,12 @@ fn Replay.bare(take self) -> Replay {
 
 // Replaces a history's undos by those for the latest steps, which it runs again.
 fn Replay.with_undos(edit self, take history: History) -> History fails Diverged {
+  spec course = (old self).course()
+  claim if course.has(old self) and (old history).is_of(course) {
+    succeeds and course.has(self) and @elapsed() == (old self).elapsed() and result.is_of(course)
+  }
+
+  spec is_ready = course.has(self) and history.is_of(course)
   end = @elapsed()
 
   // One step back is often all that's wanted. A long trail is for those that have used one up.
@@ -342,7 +362,17 @@ fn Replay.with_undos(edit self, take history: History) -> History fails Diverged
   history = @retreat(history, :time(end - 1), earliest)
   from = @elapsed()
   var undos = List<Undo>()
-  for _ in from..end { undos.push(@step_with_undo()) }
+  for time in from..end {
+    invariant undos.size == time - from
+    invariant if is_ready {
+      course.has(self)
+        and @elapsed() == time
+        and every index, undo in undos { course.has_undo(from + index, undo) }
+    }
+
+    proof if is_ready { reaches_earlier(course, time + 1, end) }
+    undos.push(@step_with_undo())
+  }
 
   History { ..history, undos: Frozen.of(undos), undos_from: from }
 }
@@ -539,6 +569,7 @@ spec fn Course.has_no_match(self, from: Int, end: Int, matches: fn(Step) -> Bool
 
 spec fn History.is_of(self, course: Course) -> Bool {
   @undos_from >= 0
+    and @trail.is_of(course)
     and every checkpoint in @checkpoints { course.has_checkpoint(checkpoint.value) }
     and every index, undo in @undos { course.has_undo(@undos_from + index, undo) }
 }
@@ -555,6 +586,7 @@ spec fn Replay.has_history_of(self, earlier: Replay) -> Bool {
 
 spec fn History.ends_by(self, time: Int) -> Bool {
   every checkpoint in @checkpoints { checkpoint.elapsed() <= time }
+    and @trail.end.elapsed() <= time
     and (@undos.size == 0 or @undos_from + @undos.size <= time)
 }
 

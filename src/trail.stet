@@ -40,67 +40,169 @@ fn Goal.is_passed_by(self, cores: [Core; core_count]) -> Bool {
 // trail, it needn't cover the steps before `earliest`.
 fn Replay.retreat(edit self, take history: History, goal: Goal, earliest: Int = 0) -> History
     fails Diverged {
-  now = @elapsed()
-  is_near = now - history.trail.end.elapsed() <= short_move
+  spec course = (old self).course()
+  spec is_ready =
+    course.has(old self) and (old history).is_of(course) and earliest <= (old self).elapsed()
+  claim if succeeds { not goal.is_passed_by(@machine.cores) }
+  claim if is_ready { succeeds and course.has(self) and result.is_of(course) }
+
+  is_near = @elapsed() - history.trail.end.elapsed() <= short_move
   if not is_near or goal.is_passed_by(history.trail.first_cores()) {
-    var scout = @resumed(history.checkpoint_for(goal).value)
-    scout.skip(max(0, earliest - scout.elapsed()))
-    history.trail = Trail { end: Frozen.of(scout.bare()) }
+    history.trail = @new_trail(history.checkpoint_for(goal).value, earliest)
   }
 
   if not goal.is_passed_by(history.trail.end.machine.cores) {
     history.trail = @extended(take history.trail, goal)
   }
 
-  if history.trail.end.elapsed() < now { self = @resumed(history.trail.end.value) }
-  @unwind(history.trail.legs, goal)
-  @follow_changes()
+  @go_back_along(history.trail, goal)
   history
+}
+
+// A trail with no legs, at a checkpoint or else at a later time.
+fn Replay.new_trail(self, take checkpoint: Replay, earliest: Int) -> Trail fails Diverged {
+  spec is_ready =
+    @course().has(self) and @course().has_checkpoint(old checkpoint) and earliest <= @elapsed()
+  claim if is_ready { succeeds and result.is_of(@course()) }
+
+  var scout = @resumed(checkpoint)
+  proof if is_ready { reaches_earlier(@course(), max(0, earliest), @elapsed()) }
+  scout.skip(max(0, earliest - scout.elapsed()))
+  proof makes_checkpoint(@course(), scout)
+  Trail { end: Frozen.of(scout.bare()) }
 }
 
 // Adds legs until a trail has passed a goal, and drops the oldest if there are too many.
 fn Replay.extended(self, take trail: Trail, goal: Goal) -> Trail fails Diverged {
+  spec is_ready = @course().has(self) and (old trail).is_of(@course())
+  claim if is_ready { succeeds and result.is_of(@course()) }
+
   Trail { legs: earlier_legs, end } = take trail
   var scout = @resumed(end.into_owned()), legs = earlier_legs.into_owned()
   while scout.elapsed() < @elapsed() and not goal.is_passed_by(scout.machine.cores) {
+    invariant if is_ready {
+      @course().has(scout) and every leg in legs {
+        @course().has_leg(leg.value) and leg.end_time <= scout.elapsed()
+      }
+    }
+
     if legs.size >= max_legs { legs.remove_range(0, max_legs / 16) }
-    legs.push(Frozen.of(scout.run_leg(min(scout.elapsed() + leg_length, @elapsed()))))
+    end_time = min(scout.elapsed() + leg_length, @elapsed())
+    proof if is_ready { reaches_earlier(@course(), end_time, @elapsed()) }
+    legs.push(Frozen.of(scout.run_leg(end_time)))
   }
 
+  proof makes_checkpoint(@course(), scout)
   Trail { legs: Frozen.of(legs), end: Frozen.of(scout.bare()) }
 }
 
 fn Replay.run_leg(edit self, end_time: Int) -> Leg fails Diverged {
+  spec course = (old self).course()
+  spec from = (old self).elapsed()
+  spec is_ready = course.has(old self) and from < end_time and course.reaches(end_time)
+  claim if is_ready {
+    succeeds
+      and course.has(self)
+      and @elapsed() == end_time
+      and result.end_time == end_time
+      and course.has_leg(result)
+  }
+
+  spec start = @machine
   (scheduler, lanes, turn, turn_count) = (@scheduler, @lanes, @turn, @turn_count)
   var patch = Patch(@machine)
-  for _ in @elapsed()..end_time {
+  for time in @elapsed()..end_time {
+    invariant patch.cores == start.cores
+    invariant if is_ready {
+      course.has(self) and @elapsed() == time and course.has_patch(patch, start, from, time)
+    }
+
+    proof if is_ready { reaches_earlier(course, time + 1, end_time) }
     undo = @step_with_undo()
+    proof if is_ready { undo_covers_step(course, time, undo) }
     patch.note(undo.step, undo.backup)
   }
 
   Leg { end_time, patch, scheduler, lanes, turn, turn_count }
 }
 
+fn Replay.go_back_along(edit self, trail: Trail, goal: Goal) {
+  spec course = (old self).course()
+  spec is_ready = course.has(old self) and trail.is_of(course)
+  claim not goal.is_passed_by(@machine.cores)
+  claim if is_ready { course.has(self) }
+
+  if trail.end.elapsed() < @elapsed() { self = @resumed(trail.end.value) }
+  proof makes_checkpoint(course, self)
+  prove if is_ready { course.can_unwind(self, trail.legs) }
+  @unwind(trail.legs, goal)
+  prove if is_ready { course.has_checkpoint(@bare()) }
+  proof if is_ready { replay_at(course, @elapsed()) }
+  @follow_changes()
+}
+
 // Undoes legs until it's no longer past a goal.
 fn Replay.unwind(edit self, legs: [Frozen<Leg>], goal: Goal) {
-  while goal.is_passed_by(@machine.cores) {
-    now = @elapsed()
-    leg = legs[legs.partition_point(earlier => earlier.end_time < now)]
-    if leg.start_time() >= now { panic("a trail has no gaps") }
-    @machine.revert(leg.patch)
-    @scheduler = leg.scheduler
-    @lanes = leg.lanes
-    @turn = leg.turn
-    @turn_count = leg.turn_count
-    @state = :running
+  claim not goal.is_passed_by(@machine.cores) and @has_plans_of(old self)
+  claim every course: Course {
+    if course.can_unwind(old self, legs) { course.has_checkpoint(@bare()) }
   }
+
+  while goal.is_passed_by(@machine.cores) {
+    invariant @has_plans_of(old self)
+    invariant every course: Course {
+      if course.can_unwind(old self, legs) { course.has_checkpoint(@bare()) }
+    }
+
+    now = @elapsed()
+
+    // allow(slow-guard): it only adds up four cores, once for each leg.
+    @undo_leg(legs[legs.partition_point(leg => leg.end_time < now)].value)
+  }
+}
+
+// Goes back to the start of a leg, from anywhere along it.
+fn Replay.undo_leg(edit self, leg: Leg) {
+  require leg.start_time() < @elapsed() <= leg.end_time, "a trail has no gaps"
+  claim @has_plans_of(old self)
+  claim every course: Course {
+    if course.has_its_start() and course.has_checkpoint((old self).bare()) and course.has_leg(leg) {
+      course.has_checkpoint(@bare())
+    }
+  }
+
+  prove every course: Course {
+    if course.has_its_start() and course.has_checkpoint(@bare()) and course.has_leg(leg) {
+      course.leads_back(leg, @bare())
+    }
+  } by {
+    leg_leads_back(course, leg, @bare())
+  }
+
+  @machine.revert(leg.patch)
+  @scheduler = leg.scheduler
+  @lanes = leg.lanes
+  @turn = leg.turn
+  @turn_count = leg.turn_count
+  @state = :running
 }
 
 // Drops the legs that go past a time, which mustn't be before the trail's start.
 fn Trail.cut(edit self, time: Int) {
+  claim @end.elapsed() <= time
+  claim every course: Course {
+    if course.has_its_start() and (old self).is_of(course) { @is_of(course) }
+  }
+
   if @end.elapsed() <= time { return }
+  prove every course: Course {
+    if course.has_checkpoint(@end.value) { identical(@end.bare(), @end.value) }
+  } by {
+    replay_at(course, @end.elapsed())
+  }
+
   @end.edit_value(end => end.unwind(@legs, :time(time)))
-  @legs.edit_value(legs => legs.retain(leg => leg.end_time <= time))
+  @legs.edit_value(legs => legs.retain(leg => leg.end_time <= @end.elapsed()))
 }
 
 fn Trail.first_cores(self) -> [Core; core_count] {
@@ -110,3 +212,57 @@ fn Trail.first_cores(self) -> [Core; core_count] {
 fn Trail.start_time(self) -> Int { step_count(@first_cores()) }
 
 fn Leg.start_time(self) -> Int { step_count(@patch.cores) }
+
+// The rest of this file is for proofs.
+
+spec fn Trail.is_of(self, course: Course) -> Bool {
+  course.has_checkpoint(@end.value)
+    and every leg in @legs { course.has_leg(leg.value) and leg.end_time <= @end.elapsed() }
+}
+
+spec fn Course.has_leg(self, leg: Leg) -> Bool {
+  opaque
+
+  0 <= leg.start_time() < leg.end_time
+    and @at(leg.start_time()) is some(start)
+    and leg.is_from(start)
+    and @has_patch(leg.patch, start.machine, leg.start_time(), leg.end_time)
+}
+
+// Whether a patch leads back to a machine from each of these times, including the last.
+spec fn Course.has_patch(self, patch: Patch, start: Machine, from: Int, last: Int) -> Bool {
+  every time in from..=last {
+    @at(time) is some(there) and patch.leads_back(there.machine, start)
+  }
+}
+
+spec fn Leg.is_from(self, start: Replay) -> Bool {
+  identical(@scheduler, start.scheduler)
+    and identical(@lanes, start.lanes)
+    and @turn == start.turn
+    and @turn_count == start.turn_count
+}
+
+// Whether a leg has all that's different between a bare replay and some checkpoint.
+spec fn Course.leads_back(self, leg: Leg, replay: Replay) -> Bool {
+  @at(leg.start_time()) is some(start)
+    and @has_checkpoint(start)
+    and leg.is_from(start)
+    and leg.patch.leads_back(replay.machine, start.machine)
+    and start.state is :running
+    and identical(start.bare(), start)
+    and identical(start.program, replay.program)
+    and identical(start.log, replay.log)
+}
+
+spec fn Course.can_unwind(self, replay: Replay, legs: [Frozen<Leg>]) -> Bool {
+  @has_its_start() and @has_checkpoint(replay.bare()) and every leg in legs { @has_leg(leg.value) }
+}
+
+// Whether all that `bare` leaves out is the same.
+spec fn Replay.has_plans_of(self, other: Replay) -> Bool {
+  identical(@changes, other.changes)
+    and identical(@history, other.history)
+    and @next_look == other.next_look
+    and @pause_at == other.pause_at
+}

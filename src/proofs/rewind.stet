@@ -168,3 +168,26 @@ proof fn step_changes_little(replay: Replay) {
   // The machine's part is the hard one: the backup has to name the word that the step stores to.
   if next_of(replay) is some((_, step)) { backup_covers_step(replay.machine, step) }
 }
+
+// So an undo has all that a patch needs.
+proof fn undo_covers_step(course: Course, time: Int, undo: Undo) {
+  require time >= 0, course.has_undo(time, undo)
+  claim course.at(time) is some(before)
+    and course.at(time + 1) is some(after)
+    and after.machine.is_one_step_from(before.machine, undo.step, undo.backup)
+
+  replay_at(course, time)
+  if course.at(time) is some(before) { step_changes_little(before) }
+}
+
+proof fn leg_leads_back(course: Course, leg: Leg, replay: Replay) {
+  require course.has_its_start(), course.has_checkpoint(replay), course.has_leg(leg)
+  require leg.start_time() < replay.elapsed() <= leg.end_time
+  claim course.leads_back(leg, replay)
+
+  replay_at(course, replay.elapsed())
+  replay_at(course, leg.start_time())
+  change_is_made(course, leg.start_time())
+  reaches_earlier(course, leg.start_time() + 1, replay.elapsed())
+  if course.at(leg.start_time()) is some(start) { step_counts(start) }
+}

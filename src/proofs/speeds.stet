@@ -89,6 +89,22 @@ proof fn checkpoint_stays_true(
   }
 }
 
+proof fn leg_stays_true(leg: Leg, course: Course, other: Course, time: Int, speeds: Speeds) {
+  require course.branches_from(other, time, speeds), other.has_leg(leg), leg.end_time <= time
+  claim course.has_leg(leg)
+
+  past_is_the_same(course, other, time, speeds, leg.start_time())
+  prove every earlier in leg.start_time()..=leg.end_time {
+    course.at(earlier)?.machine == other.at(earlier)?.machine
+  } by {
+    if earlier == time {
+      branches_here(course, other, time, speeds)
+    } else {
+      past_is_the_same(course, other, time, speeds, earlier)
+    }
+  }
+}
+
 proof fn history_stays_true(
   history: History,
   course: Course,
@@ -102,6 +118,11 @@ proof fn history_stays_true(
 
   prove every checkpoint in history.checkpoints { course.has_checkpoint(checkpoint.value) } by {
     checkpoint_stays_true(checkpoint.value, course, other, time, speeds)
+  }
+
+  checkpoint_stays_true(history.trail.end.value, course, other, time, speeds)
+  prove every leg in history.trail.legs { course.has_leg(leg.value) } by {
+    leg_stays_true(leg.value, course, other, time, speeds)
   }
 
   // Each undo that's left is of a step before the change.
