@@ -117,19 +117,22 @@ bench/main.stet runs 200 million instructions of each workload below, at about 3
 | Random words of a large table | 1.1 MB | 514 MB |
 | Nothing but a fight for one lock | 35 MB | 941 MB |
 
-The first move back runs the whole log once more, and keeps up to 32 checkpoints, each with a copy of the memory. Later moves run forward from the nearest one, and `step_back` prepares 1,024 steps at a time (src/rewind.stet). `writer_for` runs the log up to twice, and keeps nothing. For 200 million instructions on a million words, the checkpoints take 135 MB, and slow/going_back.stet measures these times:
+The first move back runs the whole log once more, and keeps about 35 checkpoints, each with a copy of the memory. Slow speeds call for more, such as 50 at a longest burst of 1. A long move runs forward from the nearest one (src/rewind.stet). A short move also leaves a trail of what the latest steps overwrote, in under 40 MB, and later ones undo steps along that (src/trail.stet). `writer_for` runs the log up to twice, and keeps nothing. For 200 million instructions on a million words at the default speeds, the checkpoints take about 145 MB, and slow/going_back.stet and test/short_moves.stet measure these times:
 
 | Call | Time, in replays |
 |-|-:|
 | The first move back | about 1.1 |
-| `run_back_to`, after that | up to about 0.05 |
-| A thousand calls of `step_back` | up to about 0.05 |
+| `run_back_to`, after that | up to about 0.06 |
+| A thousand calls of `step_back` in a row | up to about 0.05 |
+| A thousand rounds of `run_until`, `step_back` and `step`, or a thousand calls of `search_back`, with hits 2,000 steps apart | under 0.1 |
 | `search_back` through the whole run | 2 to 2.6, as the first move |
 | `writer_for` | up to 2.6 |
 
-Each replay needs under 300 MB for that, and may need more if its memory has more than a million words. Copies that are made after a replay's first move back share its checkpoints, but an earlier copy makes its own. **To keep many copies cheaply,** call `step` and then `step_back` once before you make them, and don't change their speeds. Each then costs little more than its own memory.
+A series of short moves takes two to four times as long as running the steps that it covers, beside an occasional run from a checkpoint. **These times take every instruction to cost the same.** Where the instructions themselves cost more in one part of a run, as when they follow pointers through a large memory, going back there takes longer. A run that ends that way took 0.08 of a replay on one computer, and 0.21 on another.
 
-A change of speeds stays at its place in the run (src/speeds.stet). A replay that goes back past it has the earlier speeds, and makes the change again when it gets there, so it takes the same steps. A new change drops any that lay ahead, and the checkpoints too. Those are made again on the way forward, so the times above still hold, but a copy that's changed then has its own. Each change takes 32 bytes, which copies share, and about 0.2 µs whenever it's made or made again.
+Each replay needs under 300 MB to go back, and may need more if its memory has more than a million words. Copies that are made after a replay's first move back share its checkpoints, but an earlier copy makes its own. **To keep many copies cheaply,** call `step` and then `step_back` once before you make them, and don't change their speeds. Each then costs its own memory, or twice that once it has stepped back, and its own trail if it searches or goes on moving back.
+
+A change of speeds stays at its place in the run (src/speeds.stet). Going back doesn't undo it: a replay that goes back past it has the earlier speeds, and makes the change again when it gets there, so it takes the same steps. A new change drops any that lay ahead, and the checkpoints too. Those are made again on the way forward, but a copy that's changed then has its own. The limits on time hold whatever the speeds and however often they change, where a replay's time is this replay's, with its changes (slow/any_speeds.stet). Each change takes 32 bytes, which copies share, and about 0.2 µs whenever it's made or made again. That memory is on top of the 300 MB.
 
 ## What's proved
 The proofs have four limits:
@@ -155,11 +158,11 @@ These hold for any log, even a forged one:
 
 These are only tested:
 - That recording, replaying, changing speeds and going back don't panic, and that they end. Random racing programs are also compared with a full trace, step by step, and in the order that `record_watching` reports.
-- Each instruction's effect, the assembler, that a recording follows its settings and doesn't stop early, and that a replay follows its speeds.
+- Each instruction's effect, the assembler and its line endings, that a recording follows its settings and doesn't stop early, and that a replay follows its speeds.
 - That the order after a change depends only on the new speeds and on how far each core has run. It's compared with a plain model that's told nothing else but the log (tests/speeds.tests).
 - That a watchpoint stops at the first match, that a search back only asks about steps that have run, and that `writer_for` fails on any log that diverges.
 - The size of the log, and that a checkpoint doesn't copy the log, the code or all the changes of speeds (test/checkpoints.stet).
-- The memory and the time that going back takes (test/long_run.stet, and slow/going_back.stet, which is run by hand).
+- The memory and the time that going back takes (the scripts in test/, and those in slow/, which are run by hand).
 - That the checks below notice a change to the log, the code, the starting memory or the final state.
 - That logs saved by earlier releases still replay (tests/saved.tests).
 

@@ -65,7 +65,7 @@ fn is_quick(name: Str, source: Str, longest_burst: Int) -> Bool {
 
   [
     report("the first move back", first_move, replay_time, 2.0),
-    report("a thousand steps back", thousand_steps, replay_time, 1.0),
+    report("a thousand steps back in a row", thousand_steps, replay_time, 1.0),
     report("the slowest of 400 returns", slowest, replay_time, 0.1),
     report("the same, after a change of speeds", slowest_after_change, replay_time, 0.1),
     report("a search of it all, as the first move", first_search, replay_time, 3.0),
