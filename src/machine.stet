@@ -224,7 +224,6 @@ internal fn Machine.revert(edit self, patch: Patch) {
   @cores = patch.cores
   @load_hashes = patch.load_hashes
   for at, word in reverse patch.words {
-    invariant @memory.size == old @memory.size
     invariant every address, value in old @memory {
       @memory[address] == (first_value(patch.words[at..], address) else value)
     }

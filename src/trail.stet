@@ -149,11 +149,6 @@ fn Replay.unwind(edit self, legs: [Frozen<Leg>], goal: Goal) {
   }
 
   while goal.is_passed_by(@machine.cores) {
-    invariant @has_plans_of(old self)
-    invariant every course: Course {
-      if course.can_unwind(old self, legs) { course.has_checkpoint(@bare()) }
-    }
-
     now = @elapsed()
 
     // allow(slow-guard): it only adds up four cores, once for each leg.

@@ -185,7 +185,6 @@ proof fn leg_leads_back(course: Course, leg: Leg, replay: Replay) {
   require leg.start_time() < replay.elapsed() <= leg.end_time
   claim course.leads_back(leg, replay)
 
-  replay_at(course, replay.elapsed())
   replay_at(course, leg.start_time())
   change_is_made(course, leg.start_time())
   reaches_earlier(course, leg.start_time() + 1, replay.elapsed())

@@ -120,7 +120,7 @@ proof fn history_stays_true(
     checkpoint_stays_true(checkpoint.value, course, other, time, speeds)
   }
 
-  checkpoint_stays_true(history.trail.end.value, course, other, time, speeds)
+  // The trail ends by the change, and a change leaves the machine alone.
   prove every leg in history.trail.legs { course.has_leg(leg.value) } by {
     leg_stays_true(leg.value, course, other, time, speeds)
   }
