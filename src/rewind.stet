@@ -307,7 +307,7 @@ fn Replay.needs_checkpoint(self, checkpoints: [Frozen<Replay>]) -> Bool {
   if for_log >= max(@whole_log_effort() / log_parts, words) { return true }
 
   // The speeds may yet be changed, so the rest of the run is taken to be as quick as it could be.
-  // Speeds that are never changed can't make a step cost 8, so those add no copies to a short run.
+  // Turns alone never make a step cost 8 times as much, so they add no copies to a short run.
   so_far = @speeds_effort(self)
   for_speeds = so_far - @speeds_effort(last.value)
   for_log + for_speeds >= max((@whole_log_effort() + so_far) / speed_parts, 8 * words)

@@ -126,6 +126,7 @@ fn Replay.run_leg(edit self, end_time: Int) -> Leg fails Diverged {
   Leg { end_time, patch, scheduler, lanes, turn, turn_count }
 }
 
+// Starts from the trail's end if it stands beyond that, which takes a copy of the memory.
 fn Replay.go_back_along(edit self, trail: Trail, goal: Goal) {
   spec course = (old self).course()
   spec is_ready = course.has(old self) and trail.is_of(course)
