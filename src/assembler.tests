@@ -22,6 +22,11 @@ test "each form of instruction, with names, labels and comments" {
 expect assemble("add\tr1, r2, r15 + 258") == [4, 1, 2, 15, 2, 1, 0, 0]
 expect assemble("").is_empty()
 
+test "a name's value can only use earlier names, but an instruction can use any" {
+  expect assemble("n = 2\nm = n\nmove r1, m + end\nend:") == [3, 1, 0, 0, 3, 0, 0, 0]
+  expect complaint("m = n\nn = 2") == `line 1: "n" isn't a 32-bit number or a known name`
+}
+
 test parse_number {
   "4294967295"  => 0xffff_ffff
   "4294967296"  => none

@@ -1,5 +1,5 @@
 import racereplay {
-  BankCount, Diverged, Period, Point, Program, RaceLog, Replay, Settings, Speeds, Step,
+  BankCount, Diverged, Outcome, Period, Point, Program, RaceLog, Replay, Settings, Speeds, Step,
   WrongProgram, assemble, core_count, record,
 }
 import crc
@@ -71,6 +71,14 @@ test "interrupts recur at the same instructions" {
 
 test "a run of no instructions replays" {
   expect_exact_replay(racy_counter(), Settings { instruction_limit: 0 }, Speeds {})
+}
+
+test "a run that halts just at its limit has halted, and its replay ends the same way" {
+  (instruction_limit, outcome): (Size, Outcome) = each((4, :halted), (3, :unfinished))
+  code = program("halt", 0)
+  recording = record(code, Settings { instruction_limit })
+  var replay = Replay(code, recording.log)
+  expect recording.machine.outcome() == outcome and replay.finish() == outcome
 }
 
 test "a program with no code or no memory replays its fault" {

@@ -62,6 +62,16 @@ test "going back undoes an interrupt, which then comes again" {
     and step.is_interrupted
 }
 
+test "going back undoes a resume that no interrupt came before" {
+  code = program("move r1, 1\nresume", 0)
+  var replay = Replay(code, record(code, Settings { instruction_limit: 100 }).log)
+  replay.run_to(Point { core: 0, index: 1 })
+  _ = replay.step()
+  expect replay.machine.cores[0].pc == 0 and replay.machine.cores[0].interrupts_enabled
+  _ = replay.step_back()
+  expect replay.machine.cores[0].pc == 1 and not replay.machine.cores[0].interrupts_enabled
+}
+
 test "going back undoes an atomic instruction" (before: MildSpeeds, after: Speeds) {
   log = handover_log(before)
   fetch_add = Point { core: 1, index: log.instruction_count(1) - 2 }
@@ -127,6 +137,17 @@ test "a replay goes back until it diverges, and not after" {
   expect replay.run_back_to(point) fails Diverged {}
   expect replay.run_back_to(Point { core: 1, index: 52 }) fails Diverged {}
   expect replay.step() fails Diverged {}
+}
+
+test "a replay searches back in a log that only diverges at its end" {
+  var replay = Replay(bank(), with_wrong_hash(failing_bank_run().log))
+  store = Point { core: 2, index: 4214 }
+  replay.run_to(Point { core: 2, index: 4219 })
+  found = replay.search_back(step => step.access?.address == 1 and step.access?.stored is not none)
+  expect found?.point == store and found?.access?.stored == 2850
+  expect replay.machine.memory[1] == 2950
+  expect replay.search_back(_ => false) is none and replay.next_point() == store
+  expect replay.finish() fails Diverged {}
 }
 
 // The plain way to go back, which a replay is compared with: keep every step and every machine of

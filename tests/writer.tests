@@ -2,7 +2,7 @@ import racereplay {
   Access, BadQuestion, Diverged, Period, Point, Program, Replay, Settings, Speeds, Step, record,
 }
 import ./programs {
-  MildSpeeds, bank, failing_bank_run, handover, handover_log, racy_counter, random_program,
+  MildSpeeds, bank, failing_bank_run, handover, handover_log, program, racy_counter, random_program,
 }
 import ./traces { full_trace, with_wrong_hash }
 
@@ -45,6 +45,17 @@ test "a store that changes nothing counts, and a compare_swap that doesn't match
   expect answer(replay, 0, 5) == "0:4 stored 5"
   expect answer(replay, 1, last - 1) == "0:4 stored 5"
   expect answer(replay, 1, last) fails BadQuestion.no_access
+}
+
+test "a compare_swap into r0 matches a word of 0, and only the first one stores" (speeds: Speeds) {
+  code = program("move r2, 7\ncompare_swap r0, r2, 0\nhalt", 1)
+  recording = record(code)
+  expect recording.machine.memory == [7]
+  expect recording.machine.cores.all(core => core.registers[0] == 0)
+
+  replay = Replay(code, recording.log, speeds)
+  expect answer(replay, 2, 1) == "nothing"
+  for core in [0, 1, 3] { expect answer(replay, core, 1) == "2:1 stored 7" }
 }
 
 // The plain way to find a writer: look back through the full trace of the recording.
