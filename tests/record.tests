@@ -1,7 +1,7 @@
 import racereplay {
   Point, Program, Settings, Speeds, Step, Stretch, assemble, core_count, record, record_watching,
 }
-import ./programs { program, racy_counter }
+import ./support/programs { program, racy_counter }
 
 fn count_with(seed: Int) -> u32 {
   record(racy_counter(), Settings { speeds: Speeds { seed } }).machine.memory[0]

@@ -3,8 +3,8 @@ import racereplay {
   WrongProgram, assemble, core_count, record,
 }
 import crc
-import ./programs { program, racy_counter, random_program }
-import ./traces { by_core, full_trace, remaining_steps }
+import ./support/programs { program, racy_counter, random_program }
+import ./support/traces { by_core, full_trace, remaining_steps }
 
 fn expect_exact_replay(code: Program, settings: Settings, speeds: Speeds) {
   (recording, recorded) = full_trace(code, settings)

@@ -1,13 +1,14 @@
 import racereplay {
-  Access, BadRewind, CoreId, Diverged, Machine, Period, Point, Program, Replay, Settings, Speeds,
-  Step, record,
+  Access, BadRewind, Diverged, Period, Point, Replay, Settings, Speeds, Step, record,
 }
 import random
 import ../bench/main as bench { Workload }
-import ./programs {
+import ./support/film { Move, Wanted, expect_same_run }
+import ./support/from_start { forward_to, is_like }
+import ./support/programs {
   MildSpeeds, bank, failing_bank_run, handover, handover_log, program, racy_counter, random_program,
 }
-import ./traces { earlier_steps, remaining_steps, with_wrong_hash }
+import ./support/traces { earlier_steps, remaining_steps, with_wrong_hash }
 
 fn bank_replay() -> Replay {
   speeds = each(Speeds { rates: [100, 1, 1, 1] }, Speeds { seed: 7, rates: [1, 1, 9, 100] })
@@ -150,127 +151,6 @@ test "a replay searches back in a log that only diverges at its end" {
   expect replay.finish() fails Diverged {}
 }
 
-// The plain way to go back, which a replay is compared with: keep every step and every machine of
-// one that only goes forward. Its changes of speeds are kept by how many steps came before them.
-type Film {
-  start: Replay,
-  changes: Map<Int, Speeds> = Map(),
-  steps: List<Step> = [],
-  machines: List<Machine> = [],
-  speeds: List<Speeds> = [],
-}
-
-fn Film.new(take start: Replay) -> Film {
-  var film = Film { start }
-  film.shoot()
-  film
-}
-
-fn Film.shoot(edit self) {
-  var replay = copy @start, speeds = replay.speeds()
-  @steps.clear()
-  @machines.clear()
-  @speeds.clear()
-  loop {
-    @machines.push(replay.machine)
-    if @changes.get(@steps.size) is some(given) {
-      replay.set_speeds(given)
-      speeds = given
-    }
-
-    @speeds.push(speeds)
-    @steps.push(replay.step() else return)
-  }
-}
-
-type Wanted = anything | nothing | store | interrupt | by_core(CoreId) | at_index(u8)
-
-fn Wanted.matches(self, step: Step) -> Bool {
-  match self {
-    :anything => true
-    :nothing => false
-    :store => step.access?.stored is not none
-    :interrupt => step.is_interrupted
-    :by_core(core) => step.point.core == core
-    :at_index(index) => step.point.index == index
-  }
-}
-
-// A move's number picks one of the run's steps.
-type Move =
-  | step
-  | finish
-  | run_to(u16)
-  | step_back
-  | run_back_to(u16)
-  | search_back(Wanted)
-  | set_speeds(Speeds)
-
-// Makes a move, checks its answer, and returns how many steps should have run after it.
-fn Film.check_move(edit self, edit replay: Replay, time: Int, move: Move) -> Int {
-  match move {
-    :step => {
-      expect replay.step() == @steps.get(time)
-      min(time + 1, @steps.size)
-    }
-    :finish => {
-      expect replay.finish() == @machines[@steps.size].outcome()
-      @steps.size
-    }
-    :run_to(number) => {
-      target = number % @steps.size
-      if target >= time {
-        replay.run_to(@steps[target].point)
-      } else {
-        expect replay.run_to(@steps[target].point) fails :already_passed
-      }
-
-      max(time, target)
-    }
-    :step_back => {
-      expect replay.step_back() == @steps[..time].last()
-      max(time - 1, 0)
-    }
-    :run_back_to(number) => {
-      target = number % @steps.size
-      if target < time {
-        replay.run_back_to(@steps[target].point)
-      } else {
-        expect replay.run_back_to(@steps[target].point) fails :not_run_yet
-      }
-
-      min(time, target)
-    }
-    :search_back(wanted) => {
-      expect replay.search_back(step => wanted.matches(step))
-        == @steps[..time].last_where(step => wanted.matches(step))
-      @steps[..time].find_last_where(step => wanted.matches(step)) else time
-    }
-    :set_speeds(speeds) => {
-      replay.set_speeds(speeds)
-      @changes.retain((at, _) => at < time)
-      @changes[time] = speeds
-      @shoot()
-      time
-    }
-  }
-}
-
-fn expect_same_run(code: Program, settings: Settings, speeds: Speeds, moves: [Move]) {
-  recording = record(code, settings)
-  var replay = Replay(code, recording.log, speeds), time = 0
-  var film = Film(replay)
-  for move in moves {
-    time = film.check_move(edit replay, time, move)
-    expect replay.machine == film.machines[time]
-    expect replay.next_point() == film.steps.get(time)?.point
-    expect replay.speeds() == film.speeds[time]
-  }
-
-  expect remaining_steps(edit replay) == film.steps[time..]
-  expect replay.machine == recording.machine
-}
-
 test "no mix of moves changes a machine, a step, their order or the end" (
   seed: Int,
   speeds: Speeds,
@@ -344,28 +224,6 @@ test "a long run steps back through every machine that it had" {
   settings = Settings { interrupt_period: 10, instruction_limit: 2500 }
   moves = [:finish] + List.filled(2501, Move.step_back)
   expect_same_run(each(bank(), random_program(4)), settings, Speeds { seed: 5 }, moves)
-}
-
-// The plain way to check a move in a run that's too long to film, which is to go forward from the
-// start. It returns the replay, and the last of its steps that was wanted.
-fn forward_to(
-  start: Replay,
-  changes: Map<Int, Speeds>,
-  end: Int,
-  wanted: Point,
-) -> (Replay, Step?) {
-  var replay = copy start, found: Step? = none
-  for time in 0..=end {
-    if changes.get(time) is some(speeds) { replay.set_speeds(speeds) }
-    if time < end and replay.step() is some(step) and is_like(step, wanted) { found = step }
-  }
-
-  (replay, found)
-}
-
-// Whether a step is on a point's core, and its index is a multiple of the point's.
-fn is_like(step: Step, wanted: Point) -> Bool {
-  step.point.core == wanted.core and step.point.index % wanted.index == 0
 }
 
 fn steps_run(replay: Replay) -> Int { replay.machine.cores.sum(core => core.executed) }

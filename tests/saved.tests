@@ -2,7 +2,7 @@
 // these from replaying, it needs a new version of the format.
 import codec
 import racereplay { Point, Program, RaceLog, Replay, Settings, Speeds, assemble, record }
-import ./traces { earlier_steps, remaining_steps }
+import ./support/traces { earlier_steps, remaining_steps }
 
 fn saved_program() -> Program {
   code = assemble("""

@@ -2,8 +2,10 @@ import racereplay {
   Diverged, Period, Point, RaceLog, Replay, Settings, Speeds, Step, core_count, record,
 }
 import ../src/scheduler { Scheduler }
-import ./programs { bank, failing_bank_run, failing_settings, program, random_program }
-import ./traces { by_core, earlier_steps, full_trace, next_steps, remaining_steps, with_wrong_hash }
+import ./support/programs { bank, failing_bank_run, failing_settings, program, random_program }
+import ./support/traces {
+  by_core, earlier_steps, full_trace, next_steps, remaining_steps, with_wrong_hash,
+}
 
 const trap = Point { core: 2, index: 4222 }
 

@@ -1,10 +1,10 @@
 import racereplay {
   Access, BadQuestion, Diverged, Period, Point, Program, Replay, Settings, Speeds, Step, record,
 }
-import ./programs {
+import ./support/programs {
   MildSpeeds, bank, failing_bank_run, handover, handover_log, program, racy_counter, random_program,
 }
-import ./traces { full_trace, with_wrong_hash }
+import ./support/traces { full_trace, with_wrong_hash }
 
 // The writer's instruction and the value that it stored, as in "2:4214 stored 2850".
 fn answer(replay: Replay, core: Int, index: Int) -> Text {

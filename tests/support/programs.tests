@@ -20,7 +20,7 @@ pub fn racy_counter() -> Program {
     """)
 }
 
-const bank_source: Str = embed "../demo/bank.asm"
+const bank_source: Str = embed "../../demo/bank.asm"
 
 pub fn bank() -> Program { program(bank_source, 12) }
 
