@@ -103,8 +103,8 @@ test "a change of speeds doesn't let another core run after a fault" {
   expect replay.machine == faulted
 }
 
-// A replay that has gone back to its start.
-fn counting_replay(instruction_limit: Size, speeds: Speeds) -> Replay {
+// A replay that has gone back to its start. Its cores only count, so the log has hardly any bits.
+fn replay_with_history(instruction_limit: Size, speeds: Speeds) -> Replay {
   program = Program(assemble("again: add r1, r1, 1\n jump again"), [])
   log = recording.record(program, recording.Settings { instruction_limit }, _ => {}).0.log
   var replay = Replay(program, log, speeds)
@@ -119,7 +119,7 @@ fn Replay.checkpoint_times(self) -> List<Int> {
 }
 
 test "the checkpoints that a change of speeds drops are made again on the way forward" {
-  var replay = counting_replay(32_000, Speeds { longest_burst: 65535 })
+  var replay = replay_with_history(32_000, Speeds { longest_burst: 65535 })
   expect replay.history?.checkpoints.size == 32
   replay.set_speeds(Speeds { longest_burst: 65535 })
   expect replay.history?.checkpoints.size == 1
@@ -136,7 +136,7 @@ test "the checkpoints that a change of speeds drops are made again on the way fo
 }
 
 test "checkpoints are closer where the speeds are slow, but few enough to fit in memory" {
-  var replay = counting_replay(1_000_000, Speeds { longest_burst: 65535 })
+  var replay = replay_with_history(1_000_000, Speeds { longest_burst: 65535 })
   (slow_from, longest_gap) = each((0, 31_500), (970_000, 8_500))
   for _ in 0..slow_from { _ = replay.step() }
   replay.set_speeds(Speeds { longest_burst: 1 })

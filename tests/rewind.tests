@@ -6,17 +6,13 @@ import ../bench/main as bench { Workload }
 import ./support/film { Move, Wanted, expect_same_run }
 import ./support/from_start { forward_to, is_like }
 import ./support/programs {
-  MildSpeeds, bank, failing_bank_run, handover, handover_log, program, racy_counter, random_program,
+  MildSpeeds, bank, bank_replay, each_uneven_speeds, failing_bank_run, handover, handover_log,
+  program, racy_counter, random_program,
 }
-import ./support/traces { earlier_steps, remaining_steps, with_wrong_hash }
-
-fn bank_replay() -> Replay {
-  speeds = each(Speeds { rates: [100, 1, 1, 1] }, Speeds { seed: 7, rates: [1, 1, 9, 100] })
-  Replay(bank(), failing_bank_run().log, speeds)
-}
+import ./support/traces { earlier_steps, next_steps, remaining_steps, with_wrong_hash }
 
 test "a replay goes back from its fault to the load before it, and on to the same end" {
-  var replay = bank_replay()
+  var replay = bank_replay(each_uneven_speeds())
   trap = Point { core: 2, index: 4222 }
   _ = replay.finish()
   expect replay.step_back() == Step { point: trap, pc: 22, access: none }
@@ -34,8 +30,8 @@ test "a replay goes back from its fault to the load before it, and on to the sam
 }
 
 test "a search that finds nothing has asked about just the steps that have run" {
-  var replay = bank_replay(), asked = Set<(Int, Int)>()
-  steps = List.filled_by(each(0, 100, 1000), _ => replay.step() else panic("the run is longer"))
+  var replay = bank_replay(each_uneven_speeds()), asked = Set<(Int, Int)>()
+  steps = next_steps(edit replay, each(0, 100, 1000))
   (stopped, next) = (replay.machine, replay.next_point())
   found = replay.search_back(step => {
     _ = asked.add((step.point.core, step.point.index))
@@ -48,7 +44,7 @@ test "a search that finds nothing has asked about just the steps that have run" 
 }
 
 test "going back undoes an interrupt, which then comes again" {
-  var replay = bank_replay()
+  var replay = bank_replay(each_uneven_speeds())
   point = Point { core: 2, index: 4021 }
   _ = replay.finish()
   replay.run_back_to(point)
@@ -84,10 +80,10 @@ test "going back undoes an atomic instruction" (before: MildSpeeds, after: Speed
 }
 
 test "a copy steps back past where it was made, and the original doesn't move" {
-  var replay = bank_replay()
+  var replay = bank_replay(each_uneven_speeds())
   start = replay.machine
   expect replay.step_back() is none and replay.machine == start
-  steps = List.filled_by(100, _ => replay.step() else panic("the run is longer"))
+  steps = next_steps(edit replay, 100)
   (stopped, next) = (replay.machine, replay.next_point())
 
   var other = copy replay
@@ -98,7 +94,7 @@ test "a copy steps back past where it was made, and the original doesn't move" {
 }
 
 test "copies that share a history still move apart" {
-  var replay = bank_replay()
+  var replay = bank_replay(each_uneven_speeds())
   steps = remaining_steps(edit replay)
   expect replay.step_back() == steps.last()
   var other = copy replay

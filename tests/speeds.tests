@@ -2,19 +2,17 @@ import racereplay {
   Diverged, Period, Point, RaceLog, Replay, Settings, Speeds, Step, core_count, record,
 }
 import ../src/scheduler { Scheduler }
-import ./support/programs { bank, failing_bank_run, failing_settings, program, random_program }
+import ./support/programs {
+  bank, bank_replay, failing_bank_run, failing_settings, program, random_program,
+}
 import ./support/traces {
   by_core, earlier_steps, full_trace, next_steps, remaining_steps, with_wrong_hash,
 }
 
 const trap = Point { core: 2, index: 4222 }
 
-fn bank_replay(speeds: Speeds = Speeds {}) -> Replay {
-  Replay(bank(), failing_bank_run().log, speeds)
-}
-
 // Each core runs 2,002 instructions, and none waits for another. Core 0 is far the fastest.
-fn counting_replay(seed: Int) -> Replay {
+fn independent_replay(seed: Int) -> Replay {
   code = program("move r2, 1000\n again: add r1, r1, 1\n jump_lt r1, r2, again\n halt", 1)
   Replay(code, record(code).log, Speeds { seed, rates: [65535, 1, 1, 1], longest_burst: 65535 })
 }
@@ -28,7 +26,7 @@ test "a change before the first step is like starting with those speeds" {
 }
 
 test "a change drops the rest of the burst, and leaves the machine alone" {
-  var replay = counting_replay(1), left_alone = copy replay
+  var replay = independent_replay(1), left_alone = copy replay
   expect next_steps(edit left_alone, 2002).all(step => step.point.core == 0)
   _ = next_steps(edit replay, 10)
   before = replay.machine
@@ -38,7 +36,7 @@ test "a change drops the rest of the burst, and leaves the machine alone" {
 }
 
 test "the order after a change doesn't depend on earlier speeds" {
-  var first = counting_replay(1), second = counting_replay(2)
+  var first = independent_replay(1), second = independent_replay(2)
   expect next_steps(edit first, 10) == next_steps(edit second, 10)
   first.set_speeds(Speeds {})
   second.set_speeds(Speeds { rates: [9, 1, 1, 1] })

@@ -2,7 +2,8 @@ import racereplay {
   Access, BadQuestion, Diverged, Period, Point, Program, Replay, Settings, Speeds, Step, record,
 }
 import ./support/programs {
-  MildSpeeds, bank, failing_bank_run, handover, handover_log, program, racy_counter, random_program,
+  MildSpeeds, bank_replay, each_uneven_speeds, handover, handover_log, program, racy_counter,
+  random_program,
 }
 import ./support/traces { full_trace, with_wrong_hash }
 
@@ -13,8 +14,7 @@ fn answer(replay: Replay, core: Int, index: Int) -> Text {
 }
 
 test "the demo's writers are the same at the start, at the end and after a change of speeds" {
-  speeds = each(Speeds { rates: [100, 1, 1, 1] }, Speeds { seed: 7, rates: [1, 1, 9, 100] })
-  var replay = Replay(bank(), failing_bank_run().log, speeds)
+  var replay = bank_replay(each_uneven_speeds())
   if each(false, true) {
     replay.run_to(Point { core: 2, index: 4000 })
     replay.set_speeds(Speeds { rates: [1, 1, 65535, 1] })

@@ -1,5 +1,5 @@
 // Programs that several test files share.
-import racereplay { Program, RaceLog, Recording, Settings, Speeds, assemble, record }
+import racereplay { Program, RaceLog, Recording, Replay, Settings, Speeds, assemble, record }
 import random
 
 pub fn program(source: Str, memory_size: Size = 8) -> Program {
@@ -28,6 +28,15 @@ pub fn bank() -> Program { program(bank_source, 12) }
 pub const failing_settings = Settings { speeds: Speeds { seed: 467 }, interrupt_period: 1000 }
 
 pub fn failing_bank_run() -> Recording { record(bank(), failing_settings) }
+
+pub fn bank_replay(speeds: Speeds = Speeds {}) -> Replay {
+  Replay(bank(), failing_bank_run().log, speeds)
+}
+
+// The test that calls this runs once for each of two speeds that are far from the recorded ones.
+pub fn each_uneven_speeds() -> Speeds {
+  each(Speeds { rates: [100, 1, 1, 1] }, Speeds { seed: 7, rates: [1, 1, 9, 100] })
+}
 
 // Core 0 stores to word 0 twice, and then fails to swap it. Core 1 waits for that, adds to the
 // word, and faults on an address.
