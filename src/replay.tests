@@ -120,12 +120,26 @@ fn Replay.checkpoint_times(self) -> List<Int> {
 
 test "the checkpoints that a change of speeds drops are made again on the way forward" {
   var replay = replay_with_history(32_000, Speeds { longest_burst: 65535 })
-  expect replay.history?.checkpoints.size == 32
+  expect replay.history?.checkpoints.size == log_parts
   replay.set_speeds(Speeds { longest_burst: 65535 })
   expect replay.history?.checkpoints.size == 1
 
-  // More changes, however close together, mustn't put them off.
-  (gap, count) = each((1, 51), (100, 34), (32_000, 32))
+  // More changes, however close together, mustn't put them off. They're now made at multiples of
+  // 256 steps, so the log's 32 parts have 1,024 each. Slow speeds add more, until the run has cost
+  // so much that a twentieth of it covers such a part.
+  (gap, count) = each(
+    // The only change is at the end, so it adds none.
+    (32_000, log_parts),
+
+    // These and their short bursts nearly treble a step's effort. So the first 6,144 steps are in
+    // eight parts of 768, and not in six of 1,024.
+    (100, log_parts + 2),
+
+    // These make it about 50 times as much. So the parts start at 256 steps, and only reach 1,024
+    // about half way through, by when there have been 19 more of them.
+    (1, log_parts + 19),
+  )
+
   while replay.step() is not none {
     if replay.elapsed() % gap == 0 { replay.set_speeds(Speeds { seed: replay.elapsed() }) }
   }
@@ -137,13 +151,17 @@ test "the checkpoints that a change of speeds drops are made again on the way fo
 
 test "checkpoints are closer where the speeds are slow, but few enough to fit in memory" {
   var replay = replay_with_history(1_000_000, Speeds { longest_burst: 65535 })
+
+  // A part is at most a 32nd of the run. At the slow end it's a twentieth of the run's effort, in
+  // steps that cost 7 times as much. Each limit allows for rounding up to a multiple of 256.
   (slow_from, longest_gap) = each((0, 31_500), (970_000, 8_500))
   for _ in 0..slow_from { _ = replay.step() }
   replay.set_speeds(Speeds { longest_burst: 1 })
   _ = replay.finish()
 
+  // README.md gives 50 checkpoints for the shortest bursts. The last time is the replay's own.
   times = replay.checkpoint_times()
-  expect times.size <= 51
+  expect times.size <= 50 + 1
   for index in 1..times.size {
     expect times[index] - max(times[index - 1], slow_from) <= longest_gap
   }
