@@ -3,14 +3,12 @@
 //
 //   stet build slow/any_speeds.stet -o tmp/any_speeds && tmp/any_speeds
 
-import racereplay {
-  BurstLength, Point, Program, RaceLog, Replay, Settings, Speeds, assemble, record,
-}
+import racereplay { BurstLength, Point, Program, RaceLog, Replay, Speeds }
 import random
 import ../bench/main as bench { Workload }
+import ../test/support/long_runs { long_run, step_count }
 import ../test/support/timing { report, slowest_return, time }
 
-const step_count = 200_000_000
 const bursts: [BurstLength; 5] = [1, 2, 8, 65535, 65535]
 
 // Some steps at one longest burst, with a new seed after each gap.
@@ -20,8 +18,8 @@ type Phase { length: Int, longest_burst: BurstLength, gap: Int }
 type Past = nothing | stepped_back | slow_run_and_return
 
 fn main() -> u8 {
-  program = Program(assemble(Workload.mostly_private.source), List.filled(1 << 20, u32(0)))
-  log = record(program, Settings { instruction_limit: step_count }).log
+  (program, recording) = long_run(Workload.mostly_private.source)
+  log = recording.log
   var rng = random.new(0), verdicts = List<Bool>()
   for _ in 0..6 {
     phases = draw_phases(edit rng)

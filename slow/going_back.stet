@@ -3,8 +3,10 @@
 //
 //   stet build slow/going_back.stet -o tmp/going_back && tmp/going_back
 
-import racereplay { Point, Program, RaceLog, Replay, Settings, Speeds, assemble, record }
+import racereplay { Point, RaceLog, Replay, Speeds }
 import ../bench/main as bench { Workload }
+import ../test/support/hits { is_hit }
+import ../test/support/long_runs { long_run, word_count }
 import ../test/support/timing { report, time }
 
 // Nearly all of this is as quick as a replay gets. Its last few percent are as slow, since almost
@@ -29,9 +31,8 @@ fn main() -> u8 {
 }
 
 fn is_quick(name: Str, source: Str, longest_burst: Int) -> Bool {
-  program = Program(assemble(source), List.filled(1 << 20, u32(0)))
-  settings = Settings { speeds: Speeds { longest_burst: 1 }, instruction_limit: 200_000_000 }
-  log = record(program, settings).log
+  (program, recording) = long_run(source, Speeds { longest_burst: 1 })
+  log = recording.log
   start = Replay(program, log, Speeds { seed: 1, longest_burst: u16(longest_burst) })
   var end = copy start
   replay_time = time(() => { _ = end.finish() })
@@ -55,11 +56,9 @@ fn is_quick(name: Str, source: Str, longest_burst: Int) -> Bool {
 
   var changed = copy end
   changed.set_speeds(Speeds {})
-  changed_search = time(() => {
-    _ = changed.search_back(step => step.access?.address == 1 << 20)
-  })
+  changed_search = time(() => { _ = changed.search_back(step => is_hit(step, word_count)) })
 
-  first_search = time(() => { _ = end.search_back(step => step.access?.address == 1 << 20) })
+  first_search = time(() => { _ = end.search_back(step => is_hit(step, word_count)) })
   last = end.search_back(step => step.access is not none) else panic("each workload uses memory")
   question = time(() => { _ = start.writer_for(last.point) })
 

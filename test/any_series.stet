@@ -1,8 +1,10 @@
 // Any thousand short moves take under three replays: of any kind, from anywhere in the run, and
 // whatever word they follow. This draws the places, in 200 million instructions on a million words.
 
-import racereplay { Point, Program, Replay, Settings, Speeds, Step, assemble, record }
+import racereplay { Point, Replay, Speeds }
 import random
+import ./support/hits { last_hit, next_hit, stop_before_hit }
+import ./support/long_runs { long_run }
 import ./support/timing { report, time }
 
 const move_count = 1000
@@ -35,9 +37,8 @@ type Round =
   | return_a_little
 
 fn main() -> u8 {
-  program = Program(assemble(ruler), List.filled(1 << 20, u32(0)))
-  log = record(program, Settings { instruction_limit: 200_000_000 }).log
-  var end = Replay(program, log), rng = random.new(0), verdicts = List<Bool>()
+  (program, recording) = long_run(ruler)
+  var end = Replay(program, recording.log), rng = random.new(0), verdicts = List<Bool>()
   replay_time = time(() => { _ = end.finish() })
   _ = end.step_back()
 
@@ -71,8 +72,7 @@ fn play(edit replay: Replay, round: Round, address: Int, seed: Int) {
   match round {
     :stop_before_hit | :change_and_stop => {
       if round is :change_and_stop { replay.set_speeds(Speeds { seed }) }
-      hit = next_hit(edit replay, address)
-      if replay.step_back() != hit or replay.step() != hit { panic("that's another step") }
+      _ = stop_before_hit(edit replay, address)
     }
     :return_to_hit => {
       hit = next_hit(edit replay, address)
@@ -100,12 +100,4 @@ fn play(edit replay: Replay, round: Round, address: Int, seed: Int) {
       replay.run_back_to(Point { core: 0, index: replay.machine.cores[0].executed - address })
     }
   }
-}
-
-fn next_hit(edit replay: Replay, address: Int) -> Step {
-  replay.run_until(step => step.access?.address == address) else panic("the run has more")
-}
-
-fn last_hit(edit replay: Replay, address: Int) -> Step {
-  replay.search_back(step => step.access?.address == address) else panic("the run has more")
 }

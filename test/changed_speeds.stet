@@ -1,10 +1,12 @@
 // Goes back in 200 million instructions whose last 3% are slow, because of changes of speeds. Each
 // time is the best of several, so that this needn't have a quiet machine.
 
-import racereplay { Point, Program, Replay, Speeds, assemble, record }
+import racereplay { Point, Replay, Speeds }
 import ./support/checks { check }
+import ./support/long_runs { long_run }
 import ./support/timing { report, slowest_return, time }
 
+// The last core halts just at the limit of 200 million.
 const counting = """
     move r2, 24999999
   again:
@@ -14,10 +16,9 @@ const counting = """
   """
 
 fn main() -> u8 {
-  program = Program(assemble(counting), List.filled(1 << 20, u32(0)))
-  log = record(program).log
+  (program, recording) = long_run(counting)
 
-  var changed_once = Replay(program, log, Speeds { longest_burst: 65535 })
+  var changed_once = Replay(program, recording.log, Speeds { longest_burst: 65535 })
   once_time = time(() => {
     for _ in 0..194_000_000 { _ = changed_once.step() }
     changed_once.set_speeds(Speeds { longest_burst: 1 })
@@ -27,7 +28,7 @@ fn main() -> u8 {
   Console.print("After one change to shorter bursts, in replays' time:")
   is_quick_once = is_quick(changed_once, once_time, Point { core: 0, index: 49_999_999 })
 
-  var changed_often = Replay(program, log)
+  var changed_often = Replay(program, recording.log)
   often_time = time(() => {
     for _ in 0..194_000_000 { _ = changed_often.step() }
     for seed in 0..6_000_000 {

@@ -4,14 +4,14 @@
 import racereplay { Point, Program, Replay, Settings, Speeds, assemble, record }
 import ../bench/main as bench { Workload }
 import ./support/checks { check }
+import ./support/long_runs { step_count, word_count }
 import ./support/memory { peak, resident, resident_bytes, skip_unmeasured }
 
-const word_count = 1 << 20
 const memory_bytes = 4 * word_count
 
 fn main() -> u8 {
   program = Program(assemble(Workload.scattered.source), List.filled_by(word_count, i => u32(i)))
-  recording = record(program, Settings { instruction_limit: 200_000_000 })
+  recording = record(program, Settings { instruction_limit: step_count })
   at_first = resident_bytes() else return skip_unmeasured()
 
   // Each of these has one memory, and shares the program's starting one.

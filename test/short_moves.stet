@@ -1,9 +1,11 @@
 // Makes series of short moves in 200 million instructions on a million words. They take so much
 // less time than they're allowed that this needn't have a quiet machine.
 
-import racereplay { Point, Program, Replay, Settings, Speeds, Step, assemble, record }
+import racereplay { Point, Replay, Speeds, Step }
 import ../bench/main as bench { Workload }
 import ./support/checks { check }
+import ./support/hits { last_hit, later_hits, next_hit, stop_before_hit }
+import ./support/long_runs { long_run }
 import ./support/memory { peak, resident_bytes, skip_unmeasured }
 import ./support/timing { report, time }
 
@@ -11,15 +13,14 @@ const move_count = 1000
 const middle = Point { core: 0, index: 25_800_000 }
 
 fn main() -> u8 {
-  program = Program(assemble(Workload.mostly_private.source), List.filled(1 << 20, u32(0)))
-  recording = record(program, Settings { instruction_limit: 200_000_000 })
+  (program, recording) = long_run(Workload.mostly_private.source)
   var replay = Replay(program, recording.log)
   replay_time = time(() => { _ = replay.finish() })
   before = resident_bytes() else return skip_unmeasured()
 
   replay.run_back_to(middle)
   rounds = time(() => {
-    hits = List.filled_by(move_count, _ => stop_before(edit replay, 0))
+    hits = List.filled_by(move_count, _ => stop_before_hit(edit replay, 0))
     check(hits[0].point == Point { core: 1, index: 25_807_450 }, "the first hit is right")
     check(hits.last()?.point == Point { core: 3, index: 26_309_700 }, "so is the last")
   })
@@ -28,12 +29,12 @@ fn main() -> u8 {
   _ = replay.step_back()
   var found = List<Step>()
   searches = time(() => {
-    found = List.filled_by(move_count, _ => search(edit replay, 0))
+    found = List.filled_by(move_count, _ => last_hit(edit replay, 0))
   })
 
   check(found[0].point == Point { core: 0, index: 49_999_500 }, "the first match is right")
   check(found.last()?.point == Point { core: 2, index: 49_478_800 }, "so is the last")
-  check(found.reversed() == later_hits(edit replay), "they're the run's last accesses")
+  check(found.reversed() == later_hits(edit replay, 0), "they're the run's last accesses")
 
   replay.run_back_to(middle)
   changed_rounds = time(() => go_there_and_back(edit replay))
@@ -53,24 +54,11 @@ fn main() -> u8 {
   if verdicts.has(false) { 1 } else { 0 }
 }
 
-// Runs to the next access of a word, steps back to look, and steps on.
-fn stop_before(edit replay: Replay, address: Int) -> Step {
-  hit = watch(edit replay, address) else panic("the run has more")
-  if replay.step_back() != hit or replay.step() != hit { panic("that's another step") }
-  hit
-}
-
-fn later_hits(edit replay: Replay) -> List<Step> {
-  var hits = List<Step>()
-  while watch(edit replay, 0) is some(hit) { hits.push(hit) }
-  hits
-}
-
 // Stops before each hit at a new seed, and then finds them all again.
 fn go_there_and_back(edit replay: Replay) {
   hits = List.filled_by(move_count, seed => {
     replay.set_speeds(Speeds { seed })
-    hit = watch(edit replay, 0) else panic("the run has more")
+    hit = next_hit(edit replay, 0)
     if replay.step_back() != hit { panic("that's another step") }
     state = state_of(replay)
     _ = replay.step()
@@ -78,7 +66,7 @@ fn go_there_and_back(edit replay: Replay) {
   })
 
   for (hit, state) in reverse hits {
-    if search(edit replay, 0) != hit { panic("that's another step") }
+    if last_hit(edit replay, 0) != hit { panic("that's another step") }
     if state_of(replay) != state { panic("that's another machine") }
   }
 }
@@ -86,12 +74,4 @@ fn go_there_and_back(edit replay: Replay) {
 // A thousand whole memories would be too large to keep. The program only uses these words.
 fn state_of(replay: Replay) -> (List<racereplay.Core>, List<u32>) {
   (copy replay.machine.cores[..], copy replay.machine.memory[..160])
-}
-
-fn watch(edit replay: Replay, address: Int) -> Step? {
-  replay.run_until(step => step.access?.address == address)
-}
-
-fn search(edit replay: Replay, address: Int) -> Step {
-  replay.search_back(step => step.access?.address == address) else panic("the run has more")
 }
