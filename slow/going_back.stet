@@ -7,7 +7,7 @@ import racereplay { Point, RaceLog, Replay, Speeds }
 import ../bench/main as bench { Workload }
 import ../test/support/hits { is_hit }
 import ../test/support/long_runs { long_run, word_count }
-import ../test/support/timing { report, time }
+import ../test/support/timing { best_time, report, slowest_return }
 
 // Nearly all of this is as quick as a replay gets. Its last few percent are as slow, since almost
 // every instruction is a stretch of its own.
@@ -34,33 +34,32 @@ fn is_quick(name: Str, source: Str, longest_burst: Int) -> Bool {
   (program, recording) = long_run(source, Speeds { longest_burst: 1 })
   log = recording.log
   start = Replay(program, log, Speeds { seed: 1, longest_burst: u16(longest_burst) })
-  var end = copy start
-  replay_time = time(() => { _ = end.finish() })
+  replay_time = best_time(start, replay => { _ = replay.finish() })
   Console.print("{name} replays in {replay_time.ms()} ms. In replays' time:")
 
-  var replay = copy end
-  first_move = time(() => { _ = replay.step_back() })
-
-  // Half of these were prepared by the first, and the rest have to be.
-  for _ in 0..500 { _ = replay.step_back() }
-  thousand_steps = time(() => {
-    for _ in 0..1000 { _ = replay.step_back() }
-  })
-
-  slowest = slowest_return(edit replay, log)
-
-  // This is at the start, so it drops all the other checkpoints.
-  replay.set_speeds(Speeds { ..replay.speeds(), seed: 2 })
-  _ = replay.finish()
-  slowest_after_change = slowest_return(edit replay, log)
+  var end = copy start
+  _ = end.finish()
+  first_move = best_time(end, replay => { _ = replay.step_back() })
+  first_search = best_time(end, replay => search_it_all(edit replay))
 
   var changed = copy end
   changed.set_speeds(Speeds {})
-  changed_search = time(() => { _ = changed.search_back(step => is_hit(step, word_count)) })
+  changed_search = best_time(changed, replay => search_it_all(edit replay))
 
-  first_search = time(() => { _ = end.search_back(step => is_hit(step, word_count)) })
+  // Half of the thousand are prepared by these, and the rest have to be.
+  var walker = copy end
+  step_back(edit walker, 501)
+  thousand_steps = best_time(walker, replay => step_back(edit replay, 1000))
+  step_back(edit walker, 1000)
+  slowest = walk_to_start(edit walker, log)
+
+  // This is at the start, so it drops all the other checkpoints.
+  walker.set_speeds(Speeds { ..walker.speeds(), seed: 2 })
+  _ = walker.finish()
+  slowest_after_change = walk_to_start(edit walker, log)
+
   last = end.search_back(step => step.access is not none) else panic("each workload uses memory")
-  question = time(() => { _ = start.writer_for(last.point) })
+  question = best_time(start, replay => { _ = replay.writer_for(last.point) })
 
   [
     report("the first move back", first_move, replay_time, 2.0),
@@ -73,12 +72,21 @@ fn is_quick(name: Str, source: Str, longest_burst: Int) -> Bool {
   ].all(is_in_time => is_in_time)
 }
 
-// Goes back from the end to the start, in 400 moves.
-fn slowest_return(edit replay: Replay, log: RaceLog) -> Duration {
+// No step can access a word that's outside the memory.
+fn search_it_all(edit replay: Replay) { _ = replay.search_back(step => is_hit(step, word_count)) }
+
+fn step_back(edit replay: Replay, count: Size) {
+  for _ in 0..count { _ = replay.step_back() }
+}
+
+// Goes back from the end in 400 moves, and returns the time of the slowest. Each starts where the
+// last one stopped, so unlike a return from the end, it's near enough to use the trail.
+fn walk_to_start(edit replay: Replay, log: RaceLog) -> Duration {
   var slowest = 0s
   for part in reverse 0..400 {
     point = Point { core: 0, index: log.instruction_count(0) * part / 400 }
-    slowest = max(slowest, time(() => replay.run_back_to(point)))
+    slowest = slowest_return(replay, [point], so_far: slowest)
+    replay.run_back_to(point)
   }
 
   slowest

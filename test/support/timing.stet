@@ -8,26 +8,36 @@ pub fn time<E>(work: fn() fails E) -> Duration fails E {
   Clock.monotonic() - start
 }
 
-// The longest that a copy of a replay takes to go back to one of some points. Each time is the best
-// of up to three, since one that's slow by chance would otherwise stand.
-pub fn slowest_return(replay: Replay, points: [Point]) -> Duration {
-  var slowest = 0s
-  for point in points {
-    var best = time_return(copy replay, point)
-    for _ in 0..2 {
-      if best > slowest { best = min(best, time_return(copy replay, point)) }
-    }
+// How long a move takes on a copy of a replay. It's the best of three tries, since one that's slow
+// by chance would otherwise stand. It stops early once a try is quick enough.
+pub fn best_time<E>(
+  replay: Replay,
+  move: fn(edit Replay) fails E,
+  enough: Duration = 0s,
+) -> Duration fails E {
+  var times = List<Duration>()
+  while times.size < 3 and times.all(taken => taken > enough) {
+    var moved = copy replay
+    times.push(time(() => move(edit moved)))
+  }
 
-    slowest = max(slowest, best)
+  times.min() else panic("it tried at least once")
+}
+
+// The longest that a copy of a replay takes to go back to one of some points, or the slowest
+// so far if that's longer.
+pub fn slowest_return(replay: Replay, points: [Point], so_far: Duration = 0s) -> Duration {
+  var slowest = so_far
+  for point in points {
+    slowest = max(slowest, best_time(replay, moved => go_back_to(edit moved, point), slowest))
   }
 
   slowest
 }
 
-fn time_return(take replay: Replay, point: Point) -> Duration {
-  taken = time(() => replay.run_back_to(point))
+fn go_back_to(edit replay: Replay, point: Point) {
+  replay.run_back_to(point)
   if replay.next_point() != point { panic("it stopped somewhere else") }
-  taken
 }
 
 // Prints how many replays something took, and returns whether that's under the limit.
