@@ -1,7 +1,7 @@
 // Runs a program again from its log. The cores run at new speeds, except that each stretch waits
 // for those with a lower order.
 
-part rewind, speeds, trail, writer, proofs/replay, proofs/rewind, proofs/speeds
+part course, rewind, speeds, trail, writer, proofs/replay, proofs/rewind, proofs/speeds
 
 import ./machine {
   Backup, Core, CoreId, Machine, Outcome, Patch, Point, Program, Step, backup_covers_step,

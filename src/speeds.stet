@@ -138,16 +138,3 @@ spec fn first_turn(speeds: Speeds, is_ready: [Bool; core_count]) -> (Scheduler, 
   turn = scheduler.next_turn(is_ready)
   (scheduler, turn)
 }
-
-spec fn Course.change_at(self, time: Int) -> Speeds? { (try @changes).given_at(time) }
-
-// Whether a course has another's changes until some time, and then just one more.
-internal spec fn Course.branches_from(self, other: Course, time: Int, speeds: Speeds) -> Bool {
-  identical(@program, other.program)
-    and identical(@log, other.log)
-    and @speeds == (if time == 0 { speeds } else { other.speeds })
-    and @change_at(0) == @speeds
-    and @change_at(time) == speeds
-    and every earlier in 1..time { @change_at(earlier) == other.change_at(earlier) }
-    and every later: Int { later <= time or @change_at(later) is none }
-}

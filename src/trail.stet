@@ -216,43 +216,11 @@ spec fn Trail.is_of(self, course: Course) -> Bool {
     and every leg in @legs { course.has_leg(leg.value) and leg.end_time <= @end.elapsed() }
 }
 
-spec fn Course.has_leg(self, leg: Leg) -> Bool {
-  opaque
-
-  0 <= leg.start_time() < leg.end_time
-    and @at(leg.start_time()) is some(start)
-    and leg.is_from(start)
-    and @has_patch(leg.patch, start.machine, leg.start_time(), leg.end_time)
-}
-
-// Whether a patch leads back to a machine from each of these times, including the last.
-spec fn Course.has_patch(self, patch: Patch, start: Machine, from: Int, last: Int) -> Bool {
-  every time in from..=last {
-    @at(time) is some(there) and patch.leads_back(there.machine, start)
-  }
-}
-
 spec fn Leg.is_from(self, start: Replay) -> Bool {
   identical(@scheduler, start.scheduler)
     and identical(@lanes, start.lanes)
     and @turn == start.turn
     and @turn_count == start.turn_count
-}
-
-// Whether a leg has all that's different between a bare replay and some checkpoint.
-spec fn Course.leads_back(self, leg: Leg, replay: Replay) -> Bool {
-  @at(leg.start_time()) is some(start)
-    and @has_checkpoint(start)
-    and leg.is_from(start)
-    and leg.patch.leads_back(replay.machine, start.machine)
-    and start.state is :running
-    and identical(start.bare(), start)
-    and identical(start.program, replay.program)
-    and identical(start.log, replay.log)
-}
-
-spec fn Course.can_unwind(self, replay: Replay, legs: [Frozen<Leg>]) -> Bool {
-  @has_its_start() and @has_checkpoint(replay.bare()) and every leg in legs { @has_leg(leg.value) }
 }
 
 // Whether all that `bare` leaves out is the same.

@@ -11,8 +11,6 @@ proof fn change_at_start(course: Course, other: Course) {
   }
 }
 
-spec fn Course.has_its_start(self) -> Bool { @changes is none or @change_at(0) == @speeds }
-
 proof fn starts_at_any_speeds(course: Course, speeds: Speeds) {
   spec other = Course { ..course, speeds }
 
