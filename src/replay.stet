@@ -1,7 +1,8 @@
 // Runs a program again from its log. The cores run at new speeds, except that each stretch waits
 // for those with a lower order.
 
-part course, rewind, speeds, trail, writer, proofs/replay, proofs/rewind, proofs/speeds
+part checkpoints, course, history, rewind, speeds, trail, undos, writer
+part proofs/replay, proofs/rewind, proofs/speeds
 
 import ./machine {
   Backup, Core, CoreId, Machine, Outcome, Patch, Point, Program, Step, backup_covers_step,
@@ -159,6 +160,16 @@ fn Replay.resumed(self, take checkpoint: Replay) -> Replay {
   checkpoint
 }
 
+// A copy that knows nothing of other places in the run.
+fn Replay.bare(take self) -> Replay {
+  Replay { ..self, changes: none, next_look: 0, pause_at: 0, history: none }
+}
+
+// How many steps have run.
+internal fn Replay.elapsed(self) -> Int { step_count(@machine.cores) }
+
+fn step_count(cores: [Core; core_count]) -> Int { cores.sum(core => core.executed) }
+
 // The instruction that `step` would run.
 pub fn Replay.next_point(self) -> Point? {
   if @state is not :running { return none }
@@ -300,6 +311,27 @@ pub fn Replay.finish(edit self) -> Outcome fails Diverged {
   }
 
   @machine.outcome()
+}
+
+// Takes some steps, or as many as are left.
+fn Replay.skip(edit self, count: Size) fails Diverged {
+  spec end = (old self).elapsed() + count
+  claim every course: Course {
+    if course.has(old self) {
+      (fails or course.has(self)) and if course.reaches(end) { succeeds and @elapsed() == end }
+    }
+  }
+
+  for done in 0..count {
+    invariant every course: Course {
+      if course.has(old self) {
+        course.has(self) and if course.reaches(end) { @elapsed() == end - count + done }
+      }
+    }
+
+    prove every course: Course { course.goes_on_from(self, end) } by { goes_on(course, self, end) }
+    _ = @step()
+  }
 }
 
 // Picks the core that runs next. If none is left, it checks that this was the recorded run.

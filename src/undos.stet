@@ -1,0 +1,94 @@
+// Undoes single steps. Going forward keeps nothing, so a step back first runs the latest steps
+// again, and notes what each one changes. The next steps back then use those notes.
+
+part of replay
+
+// A step, and the parts of a replay that it changed, as they were before it.
+type Undo {
+  step: Step,
+  backup: Backup,
+  scheduler: Scheduler,
+  lane: Lane,
+  turn: Turn,
+  turn_count: Int,
+}
+
+// Replaces a history's undos by those for the latest steps, which it runs again.
+fn Replay.with_undos(edit self, take history: History) -> History fails Diverged {
+  spec course = (old self).course()
+  claim if course.has(old self) and (old history).is_of(course) {
+    succeeds and course.has(self) and @elapsed() == (old self).elapsed() and result.is_of(course)
+  }
+
+  spec is_ready = course.has(self) and history.is_of(course)
+  end = @elapsed()
+
+  // One step back is often all that's wanted. A long trail is for those that have used one up.
+  earliest = if end == history.trail.start_time() { 0 } else { end - leg_length }
+  history = @retreat(history, :time(end - 1), earliest)
+  from = @elapsed()
+  var undos = List<Undo>()
+  for time in from..end {
+    invariant undos.size == time - from
+    invariant if is_ready {
+      course.has(self)
+        and @elapsed() == time
+        and every index, undo in undos { course.has_undo(from + index, undo) }
+    }
+
+    proof if is_ready { reaches_earlier(course, time + 1, end) }
+    undos.push(@step_with_undo())
+  }
+
+  History { ..history, undos: Frozen.of(undos), undos_from: from }
+}
+
+inline fn Replay.step_with_undo(edit self) -> Undo fails Diverged {
+  spec time = (old self).elapsed()
+  claim every course: Course {
+    if course.has(old self) and course.reaches(time + 1) {
+      succeeds and course.has(self) and @elapsed() == time + 1 and course.has_undo(time, result)
+    }
+  }
+
+  prove every course: Course { course.goes_on_from(self, time + 1) } by {
+    goes_on(course, self, time + 1)
+  }
+
+  backup = @machine.back_up(@turn.core)
+  (scheduler, lane, turn, turn_count) = (@scheduler, @lanes[@turn.core], @turn, @turn_count)
+  step = @step() else panic("this step has been run before")
+  Undo { step, backup, scheduler, lane, turn, turn_count }
+}
+
+fn Replay.undo(edit self, undo: Undo) {
+  spec course = (old self).course()
+  spec time = (old self).elapsed() - 1
+  claim if (old self).is_under_way() and time >= 0 and course.has_undo(time, undo) {
+    @is_under_way() and @keeps_course(old self) and @elapsed() == time
+  }
+
+  proof if @is_under_way() and time >= 0 and course.has_undo(time, undo) {
+    replay_at(course, time)
+    change_is_made(course, time)
+    if course.at(time) is some(before) { step_changes_little(before) }
+  }
+
+  @machine.restore(undo.backup)
+  @scheduler = undo.scheduler
+  @lanes[undo.turn.core] = undo.lane
+  @turn = undo.turn
+  @turn_count = undo.turn_count
+  @state = :running
+  @follow_changes()
+}
+
+// The rest of this file is for proofs.
+
+spec fn Undo.is_from(self, before: Replay) -> Bool {
+  identical(@backup, before.machine.back_up(before.turn.core))
+    and identical(@scheduler, before.scheduler)
+    and identical(@lane, before.lanes[before.turn.core])
+    and @turn == before.turn
+    and @turn_count == before.turn_count
+}
