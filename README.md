@@ -61,7 +61,7 @@ The demo hunts for a bug in a lock (demo/bank.asm), which first shows in the 468
 | `record_watching(program, settings, watch)` | Also passes each `Step` to a closure. |
 | `log.to_bytes()`, `RaceLog.from_bytes(bytes)` | Save and read a log. Keep the program too, since the log doesn't hold it. |
 | `log.stretches(core)`, `interrupts(core)`, `instruction_count(core)` | Show what's in a log. |
-| `Replay(program, log, speeds)` | Starts a replay. Copy one to make a checkpoint, which shares all but the machine's state, and can go back past where it was made. |
+| `Replay(program, log, speeds)` | Starts a replay. A copy of one shares all but the machine's state, and can go back past where it was made. |
 | `replay.set_speeds(speeds)` | Goes at new speeds from here on. It drops the rest of the burst and picks the next core afresh, but runs nothing. It fails if the replay has diverged. |
 | `replay.speeds()` | Returns the speeds that it's going at, where it stands. |
 | `replay.step()`, `next_point()` | Run the next instruction, or name it. |
@@ -132,7 +132,7 @@ A series of short moves takes two to four times as long as running the steps tha
 
 Each replay needs under 300 MB to go back, and may need more if its memory has more than a million words. Copies that are made after a replay's first move back share its checkpoints, but an earlier copy makes its own. **To keep many copies cheaply,** call `step` and then `step_back` once before you make them, and don't change their speeds. Each then costs its own memory, or twice that once it has stepped back, and its own trail if it searches or goes on moving back.
 
-A change of speeds stays at its place in the run (src/speeds.stet). Going back doesn't undo it: a replay that goes back past it has the earlier speeds, and makes the change again when it gets there, so it takes the same steps. A new change drops any that lay ahead, and the checkpoints too. Those are made again on the way forward, but a copy that's changed then has its own. The limits on time hold whatever the speeds and however often they change, where a replay's time is this replay's, with its changes (slow/any_speeds.stet). Each change takes 32 bytes, which copies share, and about 0.2 µs whenever it's made or made again. That memory is on top of the 300 MB.
+A change of speeds stays at its place in the run (src/set_speeds.stet). Going back doesn't undo it: a replay that goes back past it has the earlier speeds, and makes the change again when it gets there, so it takes the same steps. A new change drops any that lay ahead, and the checkpoints too. Those are made again on the way forward, but a copy that's changed then has its own. The limits on time hold whatever the speeds and however often they change, where a replay's time is this replay's, with its changes (slow/any_speeds.stet). Each change takes 32 bytes, which copies share, and about 0.2 µs whenever it's made or made again. That memory is on top of the 300 MB.
 
 ## What's proved
 The proofs have four limits:
@@ -153,15 +153,15 @@ These hold for every program, every setting and any replay speeds. The first fou
 These hold for any log, even a forged one:
 - **A replay keeps to its log.** Each step that it returns is in the log, comes after all those of a lower order, and is interrupted just if the log says so. No step follows a fault. The replay ends without an error only if it has run the whole log and the final hash matches. Once it has diverged, every step fails (src/replay.stet).
 - **Going back is exact.** After any mix of moves and changes of speeds, a replay that hasn't diverged has the machine and the next step of one that only went forward to there, with the changes that still stand (src/proved.stet, src/rewind.stet). `step_back` undoes the last step and returns it, `run_back_to` stops before its point, and `search_back` stops before the latest step that passes its test. They fail only if the replay has already diverged, or if the point for `run_back_to` hasn't run or isn't in the log, and then change nothing (src/rewind.stet).
-- **A change of speeds leaves the machine and the past alone.** `set_speeds` runs nothing, and `speeds` then returns what it was given. At every earlier place, the replay still has the machine, the speeds and the next step that it had. It fails only if the replay has diverged, and then changes nothing (src/speeds.stet, src/proved.stet).
+- **A change of speeds leaves the machine and the past alone.** `set_speeds` runs nothing, and `speeds` then returns what it was given. At every earlier place, the replay still has the machine, the speeds and the next step that it had. It fails only if the replay has diverged, and then changes nothing (src/set_speeds.stet, src/proved.stet).
 - **No bytes can make `from_bytes` panic or hang** (src/race_log.stet).
 
 These are only tested:
 - That recording, replaying, changing speeds and going back don't panic, and that they end. Random racing programs are also compared with a full trace, step by step, and in the order that `record_watching` reports.
 - Each instruction's effect, the assembler and its line endings, that a recording follows its settings and doesn't stop early, and that a replay follows its speeds.
-- That the order after a change depends only on the new speeds and on how far each core has run. It's compared with a plain model that's told nothing else but the log (tests/speeds.tests).
+- That the order after a change depends only on the new speeds and on how far each core has run. It's compared with a plain model that's told nothing else but the log (tests/set_speeds.tests).
 - That a watchpoint stops at the first match, that a search back only asks about steps that have run, and that `writer_for` fails on any log that diverges.
-- The size of the log, and that a checkpoint doesn't copy the log, the code or all the changes of speeds (test/checkpoints.stet).
+- The size of the log, and that a copy of a replay doesn't copy the log, the code or all the changes of speeds (test/copies.stet).
 - The memory and the time that going back takes (the scripts in test/, and those in slow/, which are run by hand).
 - That the checks below notice a change to the log, the code, the starting memory or the final state.
 - That logs saved by earlier releases still replay (tests/saved.tests).

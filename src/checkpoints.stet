@@ -40,7 +40,7 @@ fn Replay.new_history(self) -> History fails Diverged {
 
 // A change of speeds drops the later checkpoints. Each is made again as the replay passes its
 // place, so that the next move back is as quick as any other.
-fn Replay.replace_checkpoint(edit self) {
+fn Replay.add_checkpoint_if_due(edit self) {
   claim identical(self, Replay { ..old self, history: @history }) and @has_history_of(old self)
 
   if @history is not some(kept) or not @needs_checkpoint(kept.checkpoints) { return }

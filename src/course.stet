@@ -88,7 +88,7 @@ spec fn Course.has(self, replay: Replay) -> Bool {
   @at(replay.elapsed()) is some(there)
     and identical(there, replay.bare())
     and identical(replay.course(), self)
-    and replay.has_plan()
+    and replay.has_upkeep_planned()
 }
 
 // Whether a step from this replay stays on the course, and can't fail if the course goes further.

@@ -1,8 +1,8 @@
 // Runs a program again from its log. The cores run at new speeds, except that each stretch waits
 // for those with a lower order.
 
-part checkpoints, course, history, rewind, speeds, trail, undos, writer
-part proofs/replay, proofs/rewind, proofs/speeds
+part checkpoints, course, history, rewind, set_speeds, trail, undos, writer
+part proofs/replay, proofs/rewind, proofs/set_speeds
 
 import ./machine {
   Backup, Core, CoreId, Machine, Outcome, Patch, Point, Program, Step, backup_covers_step,
@@ -55,8 +55,8 @@ type Lane {
 
 type State = running | ended | diverged
 
-// A copy of a replay is a checkpoint, which can be run on from where it was made. Copies share the
-// program, the log, the changes of speeds and the history.
+// A copy of a replay can be moved from where it was made, either way. Copies share the program, the
+// log, the changes of speeds and the history.
 pub type Replay {
   pub readonly machine: Machine,
   program: Program,
@@ -74,10 +74,11 @@ pub type Replay {
   // This is none until the speeds are first changed.
   changes: SpeedChanges? = none,
 
-  // How many steps will have run when it next has to look at those, and how much of the turn will
-  // be left then, or 0 if the turn ends first. So a step makes one test, for a look or a new turn.
-  next_look: Int = 0,
-  pause_at: Size = 0,
+  // How many steps will have run at its next upkeep (set_speeds.stet), and how much of the turn
+  // will be left then, or 0 if the turn ends first. So a step makes one test, for upkeep or a new
+  // turn.
+  next_upkeep: Int = 0,
+  upkeep_at: Size = 0,
 
   // This is none until the first move back.
   history: History? = none,
@@ -160,9 +161,10 @@ fn Replay.resumed(self, take checkpoint: Replay) -> Replay {
   checkpoint
 }
 
-// A copy that knows nothing of other places in the run.
+// This replay without its extras, which are all that it knows of other places in the run. That's
+// how a history keeps a checkpoint.
 fn Replay.bare(take self) -> Replay {
-  Replay { ..self, changes: none, next_look: 0, pause_at: 0, history: none }
+  Replay { ..self, changes: none, next_upkeep: 0, upkeep_at: 0, history: none }
 }
 
 // How many steps have run.
@@ -239,9 +241,9 @@ pub inline fn Replay.step(edit self) -> Step? fails Diverged {
   prove if (old self).keeps_to_log() { @has_lanes_in_place() }
   prove if (old self).keeps_to_log() { @log.permits(old @machine, step) }
   @turn.length -= 1
-  if @turn.length <= @pause_at {
+  if @turn.length <= @upkeep_at {
     if @turn.length == 0 { @start_turn() }
-    if @changes is not none { @pause() }
+    if @changes is not none { @do_upkeep_if_due() }
   }
 
   step
@@ -433,6 +435,14 @@ fn Lane.start_stretch(edit self, logged: Track) {
 }
 
 // The rest of this file is for proofs.
+
+// Whether all that `bare` leaves out is the same.
+spec fn Replay.has_extras_of(self, other: Replay) -> Bool {
+  identical(@changes, other.changes)
+    and identical(@history, other.history)
+    and @next_upkeep == other.next_upkeep
+    and @upkeep_at == other.upkeep_at
+}
 
 // Whether the log describes a run, and the replay has so far made the same one.
 internal spec fn Replay.follows(self, run: Run) -> Bool {

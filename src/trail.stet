@@ -144,7 +144,7 @@ fn Replay.go_back_along(edit self, trail: Trail, goal: Goal) {
 
 // Undoes legs until it's no longer past a goal.
 fn Replay.unwind(edit self, legs: [Frozen<Leg>], goal: Goal) {
-  claim not goal.is_passed_by(@machine.cores) and @has_plans_of(old self)
+  claim not goal.is_passed_by(@machine.cores) and @has_extras_of(old self)
   claim every course: Course {
     if course.can_unwind(old self, legs) { course.has_checkpoint(@bare()) }
   }
@@ -160,7 +160,7 @@ fn Replay.unwind(edit self, legs: [Frozen<Leg>], goal: Goal) {
 // Goes back to the start of a leg, from anywhere along it.
 fn Replay.undo_leg(edit self, leg: Leg) {
   require leg.start_time() < @elapsed() <= leg.end_time, "a trail has no gaps"
-  claim @has_plans_of(old self)
+  claim @has_extras_of(old self)
   claim every course: Course {
     if course.has_its_start() and course.has_checkpoint((old self).bare()) and course.has_leg(leg) {
       course.has_checkpoint(@bare())
@@ -221,12 +221,4 @@ spec fn Leg.is_from(self, start: Replay) -> Bool {
     and identical(@lanes, start.lanes)
     and @turn == start.turn
     and @turn_count == start.turn_count
-}
-
-// Whether all that `bare` leaves out is the same.
-spec fn Replay.has_plans_of(self, other: Replay) -> Bool {
-  identical(@changes, other.changes)
-    and identical(@history, other.history)
-    and @next_look == other.next_look
-    and @pause_at == other.pause_at
 }

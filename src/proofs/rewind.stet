@@ -28,7 +28,7 @@ pub proof fn course_keeps_to_log(replay: Replay) {
 
 // A step ignores the history. It's a bare replay's step, and then the change that belongs there.
 proof fn step_is_bare_step(replay: Replay) {
-  require replay.has_plan()
+  require replay.has_upkeep_planned()
   claim if next_of(replay) is some((next, step)) {
     next_of(replay.bare()) is some((bare_next, bare_step))
       and identical(next.bare(), bare_next.with_change(replay.course().change_at(next.elapsed())))
@@ -41,9 +41,9 @@ proof fn step_is_bare_step(replay: Replay) {
   step_counts(replay.bare())
 }
 
-proof fn step_keeps_plan(replay: Replay) {
-  require replay.has_plan()
-  claim if next_of(replay) is some((next, _)) { next.has_plan() }
+proof fn step_keeps_upkeep_planned(replay: Replay) {
+  require replay.has_upkeep_planned()
+  claim if next_of(replay) is some((next, _)) { next.has_upkeep_planned() }
 
   step_counts(replay)
 }
@@ -98,7 +98,7 @@ proof fn goes_on(course: Course, replay: Replay, end: Int) {
 
   if not course.has(replay) { return }
   step_is_bare_step(replay)
-  step_keeps_plan(replay)
+  step_keeps_upkeep_planned(replay)
   if replay.elapsed() < end and course.reaches(end) {
     reaches_earlier(course, replay.elapsed() + 1, end)
   }

@@ -1,10 +1,11 @@
-// Changes a replay's speeds. A change stays at its place in the run, so a replay that has gone back
-// makes it again when it gets there.
+// Changes a replay's speeds, and does the upkeep that it then needs between steps, which is two
+// jobs. A change stays at its place in the run, so a replay that has gone back has to make it again
+// when it gets there. A change also drops the later checkpoints, so those have to be added again.
 
 part of replay
 
-// The most steps that a replay takes between looks at whether a checkpoint is due.
-const look_period = 256
+// The most steps that a replay takes without upkeep, since a checkpoint may be due.
+const upkeep_period = 256
 
 // The speeds that decide the order from where the replay stands.
 pub fn Replay.speeds(self) -> Speeds { @scheduler.speeds }
@@ -40,46 +41,49 @@ pub fn Replay.set_speeds(edit self, speeds: Speeds) fails Diverged {
   @follow_changes()
 }
 
-// Runs at the end of each turn, and part way through one if that's when it has to look.
-fn Replay.pause(edit self) {
+// Runs at the end of each turn, and part way through one if that's when the upkeep is due.
+fn Replay.do_upkeep_if_due(edit self) {
   spec before = old self
   claim identical(@changes, before.changes) and @has_history_of(before)
   claim identical(self, Replay {
     ..before,
     scheduler: @scheduler,
     turn: @turn,
-    next_look: @next_look,
-    pause_at: @pause_at,
+    next_upkeep: @next_upkeep,
+    upkeep_at: @upkeep_at,
     history: @history,
   })
 
   claim if before.keeps_to_log() { @keeps_to_log() }
   claim if before.changes is some(changes)
-      and before.has_no_change_before_look(changes, before.elapsed()) {
-    @has_plan()
+      and before.has_no_change_before_upkeep(changes, before.elapsed()) {
+    @has_upkeep_planned()
       and identical(@bare(), before.bare().with_change(changes.given_at(before.elapsed())))
   }
 
-  if @elapsed() < @next_look { return @plan_pause() }
+  if @elapsed() < @next_upkeep { return @plan_upkeep() }
   @follow_changes()
-  @replace_checkpoint()
+  @add_checkpoint_if_due()
 }
 
-// Makes the change that belongs here, if there is one, and plans the next look.
+// Makes the change that belongs here, if there is one, and plans the next upkeep.
 fn Replay.follow_changes(edit self) {
   spec before = old self
   claim identical(@bare(), before.bare().with_change(before.course().change_at(before.elapsed())))
   claim identical(@changes, before.changes) and identical(@history, before.history)
-  claim if @changes is none { identical(self, before) } else { @has_plan() }
+  claim if @changes is none { identical(self, before) } else { @has_upkeep_planned() }
 
   changes = @changes else return
   now = @elapsed()
-  @next_look = min((now + 1).round_up(look_period), changes.time_after(now) else Int.max_value())
+  @next_upkeep =
+    min((now + 1).round_up(upkeep_period), changes.time_after(now) else Int.max_value())
   if changes.at(now) is some(speeds) { @switch_to(speeds) }
-  @plan_pause()
+  @plan_upkeep()
 }
 
-fn Replay.plan_pause(edit self) { @pause_at = max(0, @turn.length - (@next_look - @elapsed())) }
+fn Replay.plan_upkeep(edit self) {
+  @upkeep_at = max(0, @turn.length - (@next_upkeep - @elapsed()))
+}
 
 fn Replay.switch_to(edit self, speeds: Speeds) {
   claim identical(self, (old self).with_change(speeds))
@@ -93,16 +97,16 @@ fn Replay.switch_to(edit self, speeds: Speeds) {
 
 // The rest of this file is for proofs.
 
-// Whether a replay will pause for its next change of speeds.
-spec fn Replay.has_plan(self) -> Bool {
-  changes = @changes else return @pause_at == 0
-  @elapsed() < @next_look
-    and @pause_at >= @turn.length - (@next_look - @elapsed())
-    and @has_no_change_before_look(changes, @elapsed() + 1)
+// Whether a replay will do its upkeep in time for its next change of speeds.
+spec fn Replay.has_upkeep_planned(self) -> Bool {
+  changes = @changes else return @upkeep_at == 0
+  @elapsed() < @next_upkeep
+    and @upkeep_at >= @turn.length - (@next_upkeep - @elapsed())
+    and @has_no_change_before_upkeep(changes, @elapsed() + 1)
 }
 
-spec fn Replay.has_no_change_before_look(self, changes: SpeedChanges, from: Int) -> Bool {
-  every time in from..@next_look { changes.given_at(time) is none }
+spec fn Replay.has_no_change_before_upkeep(self, changes: SpeedChanges, from: Int) -> Bool {
+  every time in from..@next_upkeep { changes.given_at(time) is none }
 }
 
 // What `switch_to` leaves. The new turn doesn't depend on the old one, or on the old speeds.
