@@ -146,8 +146,9 @@ fn Replay.restarted(self) -> Replay fails Diverged {
     if @is_of(run) { succeeds and result.follows(run) }
   }
 
-  proof starts_at_any_speeds(@course(), @speeds())
-  @resumed(start(@program, @log, @speeds()))
+  proof change_is_made(@course(), 0)
+  first_speeds = @changes?.at(0) else @speeds()
+  @resumed(start(@program, @log, first_speeds))
 }
 
 // This replay as it is at a checkpoint, from where it will make the same changes of speeds.

@@ -11,17 +11,6 @@ proof fn change_at_start(course: Course, other: Course) {
   }
 }
 
-proof fn starts_at_any_speeds(course: Course, speeds: Speeds) {
-  spec other = Course { ..course, speeds }
-
-  require course.has_its_start(), course.changes is not none or speeds == course.speeds
-
-  claim if course.reaches(0) { other.at(0) is some(first) and course.has_checkpoint(first) }
-
-  change_at_start(other, course)
-  change_at_start(course, other)
-}
-
 // Making a change again, in its own place, does nothing.
 proof fn change_is_made(course: Course, time: Int) {
   require course.has_its_start(), time >= 0
