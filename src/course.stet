@@ -113,7 +113,11 @@ spec fn Course.has_checkpoint(self, checkpoint: Replay) -> Bool {
 spec fn Course.has_undo(self, time: Int, undo: Undo) -> Bool {
   opaque
 
-  @at(time) is some(before) and @step_at(time) == undo.step and undo.is_from(before)
+  @at(time) is some(before)
+    and @step_at(time) == undo.step
+    and identical(undo.backup, before.machine.back_up(before.turn.core))
+    and identical(undo.lane, before.lanes[before.turn.core])
+    and identical(undo.bookmark, before.bookmark())
 }
 
 spec fn Course.has_leg(self, leg: Leg) -> Bool {

@@ -25,6 +25,22 @@ type History {
   undos_from: Int = 0,
 }
 
+// Where a running replay stands in its turns. Each leg and each undo has one, beside the cores and
+// the lanes that it changed. An undo only keeps its own core's lane, since keeping all four here
+// makes stepping back a fifth slower.
+type Bookmark { scheduler: Scheduler, turn: Turn, turn_count: Int }
+
+fn Replay.bookmark(self) -> Bookmark {
+  Bookmark { scheduler: @scheduler, turn: @turn, turn_count: @turn_count }
+}
+
+fn Replay.restore(edit self, bookmark: Bookmark) {
+  @scheduler = bookmark.scheduler
+  @turn = bookmark.turn
+  @turn_count = bookmark.turn_count
+  @state = :running
+}
+
 // The latest checkpoint that hasn't passed a goal, counting the one at the end of the trail.
 fn History.checkpoint_for(self, goal: Goal) -> Frozen<Replay> {
   found = @checkpoints.last_where(checkpoint => not goal.is_passed_by(checkpoint.machine.cores))

@@ -16,15 +16,8 @@ const short_move = 1 << 18
 // the trail can be made longer.
 type Trail { legs: Frozen<List<Frozen<Leg>>> = Frozen.of([]), end: Frozen<Replay> }
 
-// The parts of a replay that some consecutive steps changed, as they were before the first.
-type Leg {
-  end_time: Int,
-  patch: Patch,
-  scheduler: Scheduler,
-  lanes: [Lane; core_count],
-  turn: Turn,
-  turn_count: Int,
-}
+// What some consecutive steps changed, as it was before the first.
+type Leg { end_time: Int, patch: Patch, lanes: [Lane; core_count], bookmark: Bookmark }
 
 // Where a move back is going: to when this many steps had run, or to just before an instruction.
 type Goal = time(Int) | point(Point)
@@ -109,7 +102,7 @@ fn Replay.run_leg(edit self, end_time: Int) -> Leg fails Diverged {
   }
 
   spec start = @machine
-  (scheduler, lanes, turn, turn_count) = (@scheduler, @lanes, @turn, @turn_count)
+  (lanes, bookmark) = (@lanes, @bookmark())
   var patch = Patch(@machine)
   for time in @elapsed()..end_time {
     invariant patch.cores == start.cores
@@ -123,7 +116,7 @@ fn Replay.run_leg(edit self, end_time: Int) -> Leg fails Diverged {
     patch.note(undo.step, undo.backup)
   }
 
-  Leg { end_time, patch, scheduler, lanes, turn, turn_count }
+  Leg { end_time, patch, lanes, bookmark }
 }
 
 // Starts from the trail's end if it stands beyond that, which takes a copy of the memory.
@@ -176,11 +169,8 @@ fn Replay.undo_leg(edit self, leg: Leg) {
   }
 
   @machine.revert(leg.patch)
-  @scheduler = leg.scheduler
   @lanes = leg.lanes
-  @turn = leg.turn
-  @turn_count = leg.turn_count
-  @state = :running
+  @restore(leg.bookmark)
 }
 
 // Drops the legs that go past a time, which mustn't be before the trail's start.
@@ -217,8 +207,5 @@ spec fn Trail.is_of(self, course: Course) -> Bool {
 }
 
 spec fn Leg.is_from(self, start: Replay) -> Bool {
-  identical(@scheduler, start.scheduler)
-    and identical(@lanes, start.lanes)
-    and @turn == start.turn
-    and @turn_count == start.turn_count
+  identical(@lanes, start.lanes) and identical(@bookmark, start.bookmark())
 }

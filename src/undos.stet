@@ -3,15 +3,8 @@
 
 part of replay
 
-// A step, and the parts of a replay that it changed, as they were before it.
-type Undo {
-  step: Step,
-  backup: Backup,
-  scheduler: Scheduler,
-  lane: Lane,
-  turn: Turn,
-  turn_count: Int,
-}
+// A step, and what it changed, as that was before it.
+type Undo { step: Step, backup: Backup, lane: Lane, bookmark: Bookmark }
 
 // Replaces a history's undos by those for the latest steps, which it runs again.
 fn Replay.with_undos(edit self, take history: History) -> History fails Diverged {
@@ -56,9 +49,9 @@ inline fn Replay.step_with_undo(edit self) -> Undo fails Diverged {
   }
 
   backup = @machine.back_up(@turn.core)
-  (scheduler, lane, turn, turn_count) = (@scheduler, @lanes[@turn.core], @turn, @turn_count)
+  (lane, bookmark) = (@lanes[@turn.core], @bookmark())
   step = @step() else panic("this step has been run before")
-  Undo { step, backup, scheduler, lane, turn, turn_count }
+  Undo { step, backup, lane, bookmark }
 }
 
 fn Replay.undo(edit self, undo: Undo) {
@@ -75,20 +68,7 @@ fn Replay.undo(edit self, undo: Undo) {
   }
 
   @machine.restore(undo.backup)
-  @scheduler = undo.scheduler
-  @lanes[undo.turn.core] = undo.lane
-  @turn = undo.turn
-  @turn_count = undo.turn_count
-  @state = :running
+  @lanes[undo.bookmark.turn.core] = undo.lane
+  @restore(undo.bookmark)
   @follow_changes()
-}
-
-// The rest of this file is for proofs.
-
-spec fn Undo.is_from(self, before: Replay) -> Bool {
-  identical(@backup, before.machine.back_up(before.turn.core))
-    and identical(@scheduler, before.scheduler)
-    and identical(@lane, before.lanes[before.turn.core])
-    and @turn == before.turn
-    and @turn_count == before.turn_count
 }
