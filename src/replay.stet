@@ -1,7 +1,7 @@
 // Runs a program again from its log. The cores run at new speeds, except that each stretch waits
 // for those with a lower order.
 
-part checkpoints, course, history, rewind, set_speeds, trail, undos, writer
+part checkpoints, course, goal, history, rewind, set_speeds, trail, undos, writer
 part proofs/replay, proofs/rewind, proofs/set_speeds
 
 import ./machine {

@@ -188,3 +188,16 @@ test "a trail that keeps growing drops its oldest legs, and still leads back" {
   for step in reverse steps { expect replay.search_back(_ => true) == step }
   expect replay.machine == Machine(program)
 }
+
+test "a short move is near, however its steps are shared among the cores" {
+  counts = each([short_move, 0, 0, 0], [1, 0, short_move - 1, 0], [short_move / 4; core_count])
+  cores = per_core(core => Core { executed: counts[core] })
+  expect Goal.time(0).is_near(cores) and Goal.point(Point { core: 0, index: 0 }).is_near(cores)
+}
+
+test "a goal is near at up to 2^18 steps" {
+  (executed, is_near): (Size, Bool) = each((262_144, true), (262_145, false))
+  cores = [Core { executed }, Core {}, Core {}, Core {}]
+  expect Goal.time(0).is_near(cores) == is_near
+  expect Goal.point(Point { core: 0, index: 0 }).is_near(cores) == is_near
+}

@@ -144,7 +144,7 @@ fn Replay.last_match(
 
   claim if is_ready and succeeds { course.is_last_match(result.1, 0, last, matches) }
 
-  now = @elapsed()
+  (now, origin) = (@elapsed(), @machine.cores)
   var end = now
   while end > 0 {
     invariant 0 <= end <= now
@@ -153,10 +153,11 @@ fn Replay.last_match(
     }
 
     proof if is_ready { reaches_earlier(course, end, now) }
-    if end > min(now - short_move, history.trail.start_time()) {
-      history = @retreat(history, :time(end - 1))
+    goal = Goal.time(end - 1)
+    if goal.is_near(origin) or not history.trail.starts_after(goal) {
+      history = @retreat(history, goal)
     } else {
-      @jump(history, :time(end - 1))
+      @jump(history, goal)
     }
 
     from = @elapsed()
@@ -199,10 +200,11 @@ fn Replay.return_to(edit self, point: Point, take history: History) fails Diverg
     succeeds and @is_under_way() and identical(@course(), course) and @next_point() == point
   }
 
-  if @machine.cores[point.core].executed - point.index <= short_move {
-    history = @retreat(history, :point(point))
+  goal = Goal.point(point)
+  if goal.is_near(@machine.cores) {
+    history = @retreat(history, goal)
   } else {
-    @jump(history, :point(point))
+    @jump(history, goal)
   }
 
   while @next_point() != point {

@@ -9,25 +9,12 @@ const leg_length = 1024
 // A leg takes under 10 KB, even if all its steps store.
 const max_legs = 4096
 
-// A move of up to about this many steps is worth a trail, since it's likely one of a series.
-const short_move = 1 << 18
-
 // Each leg starts where the one before it ends. The last is followed by a checkpoint, from which
 // the trail can be made longer.
 type Trail { legs: Frozen<List<Frozen<Leg>>> = Frozen.of([]), end: Frozen<Replay> }
 
 // What some consecutive steps changed, as it was before the first.
 type Leg { end_time: Int, patch: Patch, lanes: [Lane; core_count], bookmark: Bookmark }
-
-// Where a move back is going: to when this many steps had run, or to just before an instruction.
-type Goal = time(Int) | point(Point)
-
-fn Goal.is_passed_by(self, cores: [Core; core_count]) -> Bool {
-  match self {
-    :time(time) => step_count(cores) > time
-    :point(point) => cores[point.core].executed > point.index
-  }
-}
 
 // Goes back to a goal that it has passed, or to less than a leg before it. If that takes a new
 // trail, it needn't cover the steps before `earliest`.
@@ -39,8 +26,8 @@ fn Replay.retreat(edit self, take history: History, goal: Goal, earliest: Int = 
   claim if succeeds { not goal.is_passed_by(@machine.cores) }
   claim if is_ready { succeeds and course.has(self) and result.is_of(course) }
 
-  is_near = @elapsed() - history.trail.end.elapsed() <= short_move
-  if not is_near or goal.is_passed_by(history.trail.first_cores()) {
+  trail_end = Goal.time(history.trail.end.elapsed())
+  if not trail_end.is_near(@machine.cores) or history.trail.starts_after(goal) {
     history.trail = @new_trail(history.checkpoint_for(goal).value, earliest)
   }
 
@@ -190,6 +177,8 @@ fn Trail.cut(edit self, time: Int) {
   @end.edit_value(end => end.unwind(@legs, :time(time)))
   @legs.edit_value(legs => legs.retain(leg => leg.end_time <= @end.elapsed()))
 }
+
+fn Trail.starts_after(self, goal: Goal) -> Bool { goal.is_passed_by(@first_cores()) }
 
 fn Trail.first_cores(self) -> [Core; core_count] {
   @legs.first()?.patch.cores else @end.machine.cores
