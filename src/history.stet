@@ -25,20 +25,14 @@ type History {
   undos_from: Int = 0,
 }
 
-// Where a running replay stands in its turns. Each leg and each undo has one, beside the cores and
-// the lanes that it changed. An undo only keeps its own core's lane, since keeping all four here
-// makes stepping back a fifth slower.
-type Bookmark { scheduler: Scheduler, turn: Turn, turn_count: Int }
+// Each move back takes the history out, and puts it back at its end. In between, the move may
+// replace the whole replay by a checkpoint, which has no history, and it edits the replay and the
+// history at once, which it couldn't do with one inside the other.
+fn Replay.take_history(edit self) -> History fails Diverged {
+  claim identical(self, Replay { ..old self, history: none })
+  claim if (old self).is_under_way() { succeeds and result.is_of(@course()) }
 
-fn Replay.bookmark(self) -> Bookmark {
-  Bookmark { scheduler: @scheduler, turn: @turn, turn_count: @turn_count }
-}
-
-fn Replay.restore(edit self, bookmark: Bookmark) {
-  @scheduler = bookmark.scheduler
-  @turn = bookmark.turn
-  @turn_count = bookmark.turn_count
-  @state = :running
+  @history.take() else @new_history()
 }
 
 // The latest checkpoint that hasn't passed a goal, counting the one at the end of the trail.
@@ -68,6 +62,22 @@ fn History.forget_after(edit self, time: Int) {
 
   earlier_count = max(0, time - @undos_from)
   @undos.edit_value(undos => undos.truncate(earlier_count))
+}
+
+// Where a running replay stands in its turns. Each leg and each undo has one, beside the cores and
+// the lanes that it changed. An undo only keeps its own core's lane, since keeping all four here
+// makes stepping back a fifth slower.
+type Bookmark { scheduler: Scheduler, turn: Turn, turn_count: Int }
+
+fn Replay.bookmark(self) -> Bookmark {
+  Bookmark { scheduler: @scheduler, turn: @turn, turn_count: @turn_count }
+}
+
+fn Replay.restore(edit self, bookmark: Bookmark) {
+  @scheduler = bookmark.scheduler
+  @turn = bookmark.turn
+  @turn_count = bookmark.turn_count
+  @state = :running
 }
 
 // The rest of this file is for proofs.

@@ -34,16 +34,16 @@ pub fn Replay.step_back(edit self) -> Step? fails Diverged {
   now = @elapsed()
   if now == 0 { return none }
 
-  var history = @history.take() else @new_history()
-  if not (0 < now - history.undos_from <= history.undos.size) { history = @with_undos(history) }
+  var history = @take_history()
+  if not (0 < now - history.undos_from <= history.undos.size) { @make_undos(edit history) }
   undo = history.undos[now - 1 - history.undos_from]
   prove if before.is_under_way() {
     history.is_of(@course()) and @course().has_undo(now - 1, undo)
   }
 
+  step = @undo(undo)
   @history = history
-  @undo(undo)
-  undo.step
+  step
 }
 
 // Goes back to just before an instruction that has run.
@@ -67,8 +67,10 @@ pub fn Replay.run_back_to(edit self, point: Point) fails BadRewind | Diverged {
   if point.index >= @log.instruction_count(point.core) { fail BadRewind.not_in_log }
   if point.index >= @machine.cores[point.core].executed { fail BadRewind.not_run_yet }
 
-  history = @history.take() else @new_history()
-  @return_to(point, history)
+  var history = @take_history()
+  @return_to(edit history, point)
+  proof if before.is_under_way() { replay_at(@course(), @elapsed()) }
+  @history = history
 }
 
 // Stops just before the latest step that has run and passes a test, and returns it. If none does,
@@ -99,26 +101,27 @@ pub fn Replay.search_back(edit self, matches: fn(Step) -> Bool) -> Step? fails D
   now = @elapsed()
   if now == 0 { return none }
 
-  earlier_history = @history.take() else @new_history()
-  (history, found) = @last_match(earlier_history, matches)
+  var history = @take_history()
+  found = @last_match(edit history, matches)
   if found is some(Match { time, step }) {
     proof if before.is_under_way() {
       earlier_step_has_run(@course(), time, now)
       earlier_step_has_run(@course(), time, @elapsed())
     }
 
-    @return_to(step.point, history)
+    @return_to(edit history, step.point)
     proof if before.is_under_way() {
       if @course().at(time) is some(there) { step_counts(there) }
       point_has_one_time(@course(), time, @elapsed())
+      replay_at(@course(), time)
     }
   } else {
     @jump(history, :time(now))
     @skip(now - @elapsed())
     proof if before.is_under_way() { replay_at(@course(), now) }
-    @history = history
   }
 
+  @history = history
   found?.step
 }
 
@@ -127,22 +130,19 @@ type Match { time: Int, step: Step }
 
 // Searches the steps that have run, starting with the latest. It goes a leg at a time while it's
 // near or on the trail, and then a checkpoint at a time. If it finds a step, it stops after that.
-fn Replay.last_match(
-  edit self,
-  take history: History,
-  matches: fn(Step) -> Bool,
-) -> (History, Match?) fails Diverged {
+fn Replay.last_match(edit self, edit history: History, matches: fn(Step) -> Bool) -> Match?
+    fails Diverged {
   spec course = (old self).course()
   spec last = (old self).elapsed()
   spec is_ready = course.has(old self) and (old history).is_of(course)
   claim if is_ready {
     succeeds
       and course.has(self)
-      and result.0.is_of(course)
-      and course.has_match(result.1, 0, min(last, @elapsed()))
+      and history.is_of(course)
+      and course.has_match(result, 0, min(last, @elapsed()))
   }
 
-  claim if is_ready and succeeds { course.is_last_match(result.1, 0, last, matches) }
+  claim if is_ready and succeeds { course.is_last_match(result, 0, last, matches) }
 
   (now, origin) = (@elapsed(), @machine.cores)
   var end = now
@@ -155,17 +155,17 @@ fn Replay.last_match(
     proof if is_ready { reaches_earlier(course, end, now) }
     goal = Goal.time(end - 1)
     if goal.is_near(origin) or not history.trail.starts_after(goal) {
-      history = @retreat(history, goal)
+      @retreat(edit history, goal)
     } else {
       @jump(history, goal)
     }
 
     from = @elapsed()
-    if @run_matching(end, matches) is some(found) { return (history, found) }
+    if @run_matching(end, matches) is some(found) { return found }
     end = from
   }
 
-  (history, none)
+  none
 }
 
 // Runs until `end` steps have run, and returns the last of the new ones that passes a test.
@@ -192,20 +192,17 @@ fn Replay.run_matching(edit self, end: Int, matches: fn(Step) -> Bool) -> Match?
   found
 }
 
-fn Replay.return_to(edit self, point: Point, take history: History) fails Diverged {
+// Stops just before an instruction that has run.
+fn Replay.return_to(edit self, edit history: History, point: Point) fails Diverged {
   spec course = (old self).course()
   spec is_ready =
     course.has(old self) and (old history).is_of(course) and has_run(old @machine, point)
   claim if is_ready {
-    succeeds and @is_under_way() and identical(@course(), course) and @next_point() == point
+    succeeds and course.has(self) and history.is_of(course) and @next_point() == point
   }
 
   goal = Goal.point(point)
-  if goal.is_near(@machine.cores) {
-    history = @retreat(history, goal)
-  } else {
-    @jump(history, goal)
-  }
+  if goal.is_near(@machine.cores) { @retreat(edit history, goal) } else { @jump(history, goal) }
 
   while @next_point() != point {
     invariant if is_ready { course.has(self) and not has_run(@machine, point) }
@@ -213,9 +210,6 @@ fn Replay.return_to(edit self, point: Point, take history: History) fails Diverg
     proof if is_ready { steps_toward(course, self, (old self).elapsed(), point) }
     if @step() is none { panic("this step has been run before") }
   }
-
-  proof if is_ready { replay_at(course, @elapsed()) }
-  @history = history
 }
 
 // Goes to the latest checkpoint that hasn't passed a goal.

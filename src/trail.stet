@@ -18,13 +18,12 @@ type Leg { end_time: Int, patch: Patch, lanes: [Lane; core_count], bookmark: Boo
 
 // Goes back to a goal that it has passed, or to less than a leg before it. If that takes a new
 // trail, it needn't cover the steps before `earliest`.
-fn Replay.retreat(edit self, take history: History, goal: Goal, earliest: Int = 0) -> History
-    fails Diverged {
+fn Replay.retreat(edit self, edit history: History, goal: Goal, earliest: Int = 0) fails Diverged {
   spec course = (old self).course()
   spec is_ready =
     course.has(old self) and (old history).is_of(course) and earliest <= (old self).elapsed()
   claim if succeeds { not goal.is_passed_by(@machine.cores) }
-  claim if is_ready { succeeds and course.has(self) and result.is_of(course) }
+  claim if is_ready { succeeds and course.has(self) and history.is_of(course) }
 
   trail_end = Goal.time(history.trail.end.elapsed())
   if not trail_end.is_near(@machine.cores) or history.trail.starts_after(goal) {
@@ -32,11 +31,12 @@ fn Replay.retreat(edit self, take history: History, goal: Goal, earliest: Int = 
   }
 
   if not goal.is_passed_by(history.trail.end.machine.cores) {
-    history.trail = @extended(take history.trail, goal)
+    // Moving the trail out lets its end run on, without a copy of the memory.
+    trail = replace(edit history.trail, Trail { end: history.checkpoints[0] })
+    history.trail = @extended(trail, goal)
   }
 
   @go_back_along(history.trail, goal)
-  history
 }
 
 // A trail with no legs, at a checkpoint or else at a later time.

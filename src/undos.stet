@@ -7,10 +7,10 @@ part of replay
 type Undo { step: Step, backup: Backup, lane: Lane, bookmark: Bookmark }
 
 // Replaces a history's undos by those for the latest steps, which it runs again.
-fn Replay.with_undos(edit self, take history: History) -> History fails Diverged {
+fn Replay.make_undos(edit self, edit history: History) fails Diverged {
   spec course = (old self).course()
   claim if course.has(old self) and (old history).is_of(course) {
-    succeeds and course.has(self) and @elapsed() == (old self).elapsed() and result.is_of(course)
+    succeeds and course.has(self) and @elapsed() == (old self).elapsed() and history.is_of(course)
   }
 
   spec is_ready = course.has(self) and history.is_of(course)
@@ -18,7 +18,7 @@ fn Replay.with_undos(edit self, take history: History) -> History fails Diverged
 
   // One step back is often all that's wanted. A long trail is for those that have used one up.
   earliest = if end == history.trail.start_time() { 0 } else { end - leg_length }
-  history = @retreat(history, :time(end - 1), earliest)
+  @retreat(edit history, :time(end - 1), earliest)
   from = @elapsed()
   var undos = List<Undo>()
   for time in from..end {
@@ -33,7 +33,8 @@ fn Replay.with_undos(edit self, take history: History) -> History fails Diverged
     undos.push(@step_with_undo())
   }
 
-  History { ..history, undos: Frozen.of(undos), undos_from: from }
+  history.undos = Frozen.of(undos)
+  history.undos_from = from
 }
 
 inline fn Replay.step_with_undo(edit self) -> Undo fails Diverged {
@@ -54,12 +55,15 @@ inline fn Replay.step_with_undo(edit self) -> Undo fails Diverged {
   Undo { step, backup, lane, bookmark }
 }
 
-fn Replay.undo(edit self, undo: Undo) {
+// Returns the step that it has undone.
+fn Replay.undo(edit self, undo: Undo) -> Step {
   spec course = (old self).course()
   spec time = (old self).elapsed() - 1
   claim if (old self).is_under_way() and time >= 0 and course.has_undo(time, undo) {
     @is_under_way() and @keeps_course(old self) and @elapsed() == time
   }
+
+  claim result == undo.step
 
   proof if @is_under_way() and time >= 0 and course.has_undo(time, undo) {
     replay_at(course, time)
@@ -71,4 +75,5 @@ fn Replay.undo(edit self, undo: Undo) {
   @lanes[undo.bookmark.turn.core] = undo.lane
   @restore(undo.bookmark)
   @follow_changes()
+  undo.step
 }
