@@ -69,7 +69,6 @@ pub fn Replay.run_back_to(edit self, point: Point) fails BadRewind | Diverged {
 
   var history = @take_history()
   @return_to(edit history, point)
-  proof if before.is_under_way() { replay_at(@course(), @elapsed()) }
   @history = history
 }
 
@@ -113,12 +112,16 @@ pub fn Replay.search_back(edit self, matches: fn(Step) -> Bool) -> Step? fails D
     proof if before.is_under_way() {
       if @course().at(time) is some(there) { step_counts(there) }
       point_has_one_time(@course(), time, @elapsed())
-      replay_at(@course(), time)
     }
   } else {
     @jump(history, :time(now))
     @skip(now - @elapsed())
     proof if before.is_under_way() { replay_at(@course(), now) }
+  }
+
+  // Either way, it's still on its course, and so putting the history back leaves it under way.
+  prove if before.is_under_way() {
+    before.course().has(self) and history.is_of(before.course()) and not @has_diverged()
   }
 
   @history = history
@@ -198,7 +201,11 @@ fn Replay.return_to(edit self, edit history: History, point: Point) fails Diverg
   spec is_ready =
     course.has(old self) and (old history).is_of(course) and has_run(old @machine, point)
   claim if is_ready {
-    succeeds and course.has(self) and history.is_of(course) and @next_point() == point
+    succeeds
+      and course.has(self)
+      and history.is_of(course)
+      and not @has_diverged()
+      and @next_point() == point
   }
 
   goal = Goal.point(point)
@@ -210,6 +217,8 @@ fn Replay.return_to(edit self, edit history: History, point: Point) fails Diverg
     proof if is_ready { steps_toward(course, self, (old self).elapsed(), point) }
     if @step() is none { panic("this step has been run before") }
   }
+
+  proof if is_ready { replay_at(course, @elapsed()) }
 }
 
 // Goes to the latest checkpoint that hasn't passed a goal.

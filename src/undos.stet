@@ -59,13 +59,13 @@ inline fn Replay.step_with_undo(edit self) -> Undo fails Diverged {
 fn Replay.undo(edit self, undo: Undo) -> Step {
   spec course = (old self).course()
   spec time = (old self).elapsed() - 1
-  claim if (old self).is_under_way() and time >= 0 and course.has_undo(time, undo) {
-    @is_under_way() and @keeps_course(old self) and @elapsed() == time
+  spec is_ready = course.has(old self) and time >= 0 and course.has_undo(time, undo)
+  claim result == undo.step and identical(@history, old @history)
+  claim if is_ready {
+    course.has(self) and not @has_diverged() and @elapsed() == time
   }
 
-  claim result == undo.step
-
-  proof if @is_under_way() and time >= 0 and course.has_undo(time, undo) {
+  proof if is_ready {
     replay_at(course, time)
     change_is_made(course, time)
     if course.at(time) is some(before) { step_changes_little(before) }
