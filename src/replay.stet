@@ -83,13 +83,15 @@ pub type Replay {
   // This is none until the first move back.
   history: History? = none,
 }
+  // A replay that goes forward keeps to its log. If that's the log of a run, it never diverges.
   claim every pub method except [step_back, run_back_to, search_back] {
-    if (old self).keeps_to_log() { @keeps_to_log() and @log == old @log }
+    @still_keeps_to_log(old self) and @still_follows(old self)
   }
-  claim every pub method except [step_back, run_back_to, search_back] { @still_follows(old self) }
 
-  // This says more than those two (`course_keeps_to_log`). `step` defines the course, so it has the
-  // lemma `step_keeps_course` instead. `set_speeds` claims just how it changes the course.
+  // A move keeps a replay on its course, which is how the moves back keep the claim above too
+  // (`course_keeps_to_log`). It doesn't replace that claim, since it would let a replay diverge.
+  // `step` defines the course, so it has the lemma `step_keeps_course` instead, and `set_speeds`
+  // claims just how it changes the course.
   claim every pub method except [step, set_speeds] { @keeps_course(old self) }
 
 pub fn Replay.new(program: Program, take log: RaceLog, speeds: Speeds = Speeds {}) -> Replay
@@ -181,8 +183,6 @@ pub fn Replay.next_point(self) -> Point? {
 
 // Runs one instruction, or returns none at the end of the log.
 pub inline fn Replay.step(edit self) -> Step? fails Diverged {
-  claim if (old self).keeps_to_log() { @keeps_to_log() and @log == old @log }
-
   claim if succeeds { result?.point == (old self).next_point() }
   claim if succeeds and result is none { identical(self, old self) }
   claim identical(@course(), (old self).course())
@@ -472,6 +472,10 @@ spec fn Replay.still_follows(self, earlier: Replay) -> Bool {
   every run: Run {
     if earlier.follows(run) { @follows(run) }
   }
+}
+
+spec fn Replay.still_keeps_to_log(self, earlier: Replay) -> Bool {
+  if earlier.keeps_to_log() { @keeps_to_log() and @log == earlier.log }
 }
 
 // Whether the lanes and the turn are what the log asks for, given how far each core has run.

@@ -15,7 +15,8 @@ pub proof fn step_keeps_course(replay: Replay) {
   if next_of(replay) is some((next, _)) { makes_checkpoint(replay.course(), next) }
 }
 
-// So the moves back also keep all that the forward ones claim about the log and its run.
+// The moves back leave a replay under way, so they keep what the forward ones claim about the log
+// and its run.
 pub proof fn course_keeps_to_log(replay: Replay) {
   require replay.is_under_way()
   claim replay.keeps_to_log()
