@@ -37,7 +37,7 @@ pub type Recorder {
 
 pub fn Recorder.new(bank_count: BankCount) -> Recorder { Recorder { bank_count } }
 
-pub fn Recorder.next_point(self, core: CoreId) -> Point {
+fn Recorder.next_point(self, core: CoreId) -> Point {
   Point { core, index: @lanes[core].closed.instruction_count + @lanes[core].length }
 }
 
@@ -73,7 +73,7 @@ pub fn Recorder.order_last(edit self, core: CoreId) {
   }
 }
 
-pub fn Recorder.close_all(edit self) {
+fn Recorder.close_all(edit self) {
   claim @extends(old self) and @has_same_orders(old self)
   claim every core: CoreId { @logged(core) == (old self).noted(core) }
   claim @has_same_interrupts(old self)
@@ -182,7 +182,7 @@ fn Lane.may_have_touched(self, probe: Probe) -> Bool {
 
 fn Lane.raise_above(edit self, order: Size) { @order = max(@order, order + 1) }
 
-// The rest of this file defines the terms that its claims use. proved.stet draws the conclusion.
+// The rest of this file defines the terms that its claims use. `record` draws the conclusion.
 
 // How many of a core's instructions are in closed stretches, and how many have been seen at all.
 pub spec fn Recorder.logged(self, core: CoreId) -> Int { @lanes[core].closed.instruction_count }
@@ -197,7 +197,7 @@ pub spec fn Recorder.order_of(self, point: Point) -> Int {
 }
 
 // Whether a past access still shows: in its core's filter, or else in the order left on its bank.
-pub spec fn Recorder.remembers(self, point: Point, probe: Probe, is_write: Bool) -> Bool {
+spec fn Recorder.remembers(self, point: Point, probe: Probe, is_write: Bool) -> Bool {
   if @is_logged(point) {
     @order_of(point) <= if is_write { @write_orders[probe.bank] } else { @read_orders[probe.bank] }
   } else {

@@ -36,6 +36,7 @@ pub fn record(
   settings: Settings,
   watch: fn(Step),
 ) -> (Recording, ProofOnly<Run>) {
+  // This includes that a real conflict is never missed (`RaceLog.describes`).
   claim result.0.log.is_of(program, result.1) and result.1.ends_at(result.0.machine)
   claim has_reported(result.1.steps)
 
