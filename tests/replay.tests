@@ -157,7 +157,7 @@ fn fate_of(code: Program, saved: [u8]) -> Fate {
 }
 
 // This holds for these programs, whose handler leaves a mark. In others, an interrupt can be moved
-// unnoticed (NOTES.md).
+// unnoticed (README.md).
 test "damage that gets past the checksum is refused, or else makes no difference" {
   code = random_program(each(1..=4))
   (recording, recorded) =
