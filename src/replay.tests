@@ -1,4 +1,5 @@
-// These tests forge logs that no recording would give. Real ones are replayed in tests/.
+// These tests need a replay's private parts. They forge logs that no recording would give, and then
+// look inside the history. Those that only need what a user sees are in tests/.
 import ./assembler { assemble }
 import ./recording
 import ./track { Stretch }
