@@ -25,7 +25,6 @@ pub fn replay_is_exact(program: Program, settings: Settings, speeds: Speeds) -> 
 
   while replay.step() is some(step) {
     invariant replay.follows(run)
-    invariant every done in replayed { run.steps.has(done) }
     invariant every recorded in run.steps {
       replayed.count_of(recorded) == Int(has_run(replay.machine, recorded.point))
     }
@@ -269,11 +268,6 @@ fn make_moves(edit replay: Replay, moves: [Move]) {
 
   for move in moves {
     invariant replay.keeps_course(old replay)
-    invariant every run: Run {
-      if (old replay).is_on_course() and (old replay).is_of(run) and (old replay).follows(run) {
-        replay.follows(run)
-      }
-    }
 
     proof step_keeps_course(replay)
     make_move(edit replay, move) catch _ {}

@@ -117,7 +117,6 @@ fn Recorder.note_read(edit self, core: CoreId, probe: Probe) {
   claim @has_noted(old self, core, probe, false)
 
   for other in 0..core_count {
-    invariant @extends(old self) and @has_same_instructions(old self)
     invariant every done in 0..other {
       done == core or @lanes[done].length == 0 or not @lanes[done].writes.may_have(probe)
     }

@@ -47,7 +47,6 @@ pub fn record(
   while instructions_left > 0 {
     invariant session.run.starts_with(program)
     invariant has_reported(session.run.steps)
-    invariant every core in session.machine.cores { core.status is not :faulted(_) }
 
     is_running = per_core(core => session.status(core) is :running)
     turn = scheduler.next_turn(is_running) else break

@@ -238,6 +238,8 @@ pub inline fn Replay.step(edit self) -> Step? fails Diverged {
   }
 
   prove (old @machine).allows(step) and @machine == (old @machine).after(step)
+
+  // No other core has moved, so the other lanes are still in place.
   proof step_changes_what_it_reports(old @machine, step)
   prove if (old self).keeps_to_log() { @has_lanes_in_place() }
   prove if (old self).keeps_to_log() { @log.permits(old @machine, step) }

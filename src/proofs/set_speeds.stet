@@ -85,8 +85,10 @@ proof fn leg_stays_true(leg: Leg, course: Course, other: Course, time: Int, spee
     course.at(earlier)?.machine == other.at(earlier)?.machine
   } by {
     if earlier == time {
+      // The change itself leaves the machine alone.
       branches_here(course, other, time, speeds)
     } else {
+      // Before it, the two courses are the same.
       past_is_the_same(course, other, time, speeds, earlier)
     }
   }
@@ -112,10 +114,10 @@ proof fn history_stays_true(
     leg_stays_true(leg.value, course, other, time, speeds)
   }
 
-  // Each undo that's left is of a step before the change.
   prove every index, undo in history.undos {
     course.has_undo(history.undos_from + index, undo)
   } by {
+    // Each undo that's left is of a step before the change.
     past_is_the_same(course, other, time, speeds, history.undos_from + index)
   }
 }
