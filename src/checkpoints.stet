@@ -1,5 +1,5 @@
-// Makes a history's checkpoints. A long move back runs forward from the nearest one, so
-// they're spaced by the effort of running between them, and not by the count of steps.
+// Makes a history's checkpoints. A long move back runs forward from the nearest one, so they're
+// spaced by the effort of running between them, and not by the count of steps.
 
 part of replay
 
@@ -67,9 +67,9 @@ fn Replay.needs_checkpoint(self, checkpoints: [Frozen<Replay>]) -> Bool {
   for_log + for_speeds >= max((@whole_log_effort() + so_far) / speed_parts, 8 * words)
 }
 
-// Roughly how long those steps would take at the quickest speeds. Where cores contend, following
-// the log takes several times as long as running the instructions, and each of its bits costs about
-// as much as one of them.
+// Roughly how long the steps so far would take at the quickest speeds. Where cores contend,
+// following the log takes several times as long as running the instructions, and each of its bits
+// costs about as much as one of them.
 fn Replay.log_effort(self) -> Int { @elapsed() + @lanes.sum(lane => lane.reader.bits_read()) }
 
 fn Replay.whole_log_effort(self) -> Int {

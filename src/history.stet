@@ -25,9 +25,9 @@ type History {
   undos_from: Int = 0,
 }
 
-// Each move back takes the history out, and puts it back at its end. In between, the move may
-// replace the whole replay by a checkpoint, which has no history, and it edits the replay and the
-// history at once, which it couldn't do with one inside the other.
+// Each move back takes the history out, and puts it back at its end. That's for two reasons. A move
+// may replace the whole replay by a checkpoint, which has no history. And it edits the replay and
+// the history at once, which it can't do while one is inside the other.
 fn Replay.take_history(edit self) -> History fails Diverged {
   claim identical(self, Replay { ..old self, history: none })
   claim if (old self).is_under_way() { succeeds and result.is_of(@course()) }

@@ -24,8 +24,8 @@ pub fn best_time<E>(
   times.min() else panic("it tried at least once")
 }
 
-// The longest that a copy of a replay takes to go back to one of some points, or the slowest
-// so far if that's longer.
+// The longest that a copy of a replay takes to go back to one of some points, or the slowest so
+// far if that's longer.
 pub fn slowest_return(replay: Replay, points: [Point], so_far: Duration = 0s) -> Duration {
   var slowest = so_far
   for point in points {
